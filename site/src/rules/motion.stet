@@ -1,0 +1,95 @@
+// How a game moves its hero up and down, one frame at a time.
+//
+// All of it is whole-number arithmetic, so nothing is rounded between the constants that the page
+// prints and the positions that it judges. Lengths are in ticks. A tile has 2000 × rate² of them,
+// which makes half a frame's worth of any constant a whole number.
+
+pub table Order  | label: Str       | formula: Str {
+  velocity_first | "Velocity first" | "v -= g·dt; y += v·dt"
+  position_first | "Position first" | "y += v·dt; v -= g·dt"
+  averaged       | "Averaged"       | "y += (v − g·dt/2)·dt; v -= g·dt"
+}
+
+// A constant counts thousandths of a tile, per second or per second squared.
+pub type Constant = Int where it >= 1
+
+pub data Constants {
+  launch_speed: Constant,
+  rise_gravity: Constant,
+  fall_gravity: Constant,
+  release_gravity: Constant,
+}
+
+pub type FrameRate = Int where it >= 1
+
+pub data Physics { constants: Constants, order: Order, frame_rate: FrameRate }
+
+// The height of the hero's feet in ticks, and how many ticks it gains in a frame.
+pub data Body { height: Int = 0, speed: Int = 0 }
+
+// Converts thousandths of a tile to ticks.
+pub fn Physics.ticks(self, length: Int) -> Int { length * 2 * @frame_rate * @frame_rate }
+
+// Converts thousandths of a tile per second to ticks per frame.
+pub fn Physics.ticks_per_frame(self, speed: Int) -> Int { speed * 2 * @frame_rate }
+
+pub fn Physics.tiles(self, ticks: Int) -> F64 { F64(ticks) / F64(@ticks(1000)) }
+
+pub fn Physics.seconds(self, frames: Int) -> F64 { F64(frames) / F64(@frame_rate) }
+
+pub fn Physics.launch(self, body: Body) -> Body {
+  Body { ..body, speed: @ticks_per_frame(@constants.launch_speed) }
+}
+
+pub fn Physics.gravity(self, body: Body, is_held: Bool) -> Constant {
+  if body.speed <= 0 { return @constants.fall_gravity }
+  if is_held { @constants.rise_gravity } else { @constants.release_gravity }
+}
+
+pub fn Physics.step(self, body: Body, is_held: Bool) -> Body {
+  // The orders agree on the new speed, and differ only in which speed moves the hero.
+  claim result.speed == body.speed - 2 * @gravity(body, is_held)
+  claim match @order {
+    :velocity_first => result.height == body.height + result.speed
+    :position_first => result.height == body.height + body.speed
+    :averaged => 2 * (result.height - body.height) == body.speed + result.speed
+  }
+
+  half_pull = @gravity(body, is_held)
+  speed = body.speed - 2 * half_pull
+  climb = match @order {
+    :velocity_first => speed
+    :position_first => body.speed
+    :averaged => body.speed - half_pull
+  }
+
+  Body { height: body.height + climb, speed }
+}
+
+// How long the jump button stays down.
+pub type Press = held | tapped(frames: Int)
+
+pub fn Press.is_down(self, frames_since_takeoff: Int) -> Bool {
+  match self {
+    :held => true
+    :tapped(frames) => frames_since_takeoff < frames
+  }
+}
+
+// A jump on level ground. It has a height for each frame, from the takeoff to the first frame
+// that's back at the ground or below it.
+pub data Arc { heights: List<Int> }
+
+pub fn Physics.arc(self, press: Press) -> Arc {
+  var body = @launch(Body {})
+  var heights: List<Int> = [0]
+  loop {
+    body = @step(body, press.is_down(heights.size - 1))
+    heights.push(body.height)
+    if body.height <= 0 { return Arc { heights } }
+  }
+}
+
+pub fn Arc.peak(self) -> Int { @heights.max() else 0 }
+
+pub fn Arc.air_frames(self) -> Int { @heights.size - 1 }

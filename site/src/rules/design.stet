@@ -1,0 +1,123 @@
+// Everything that the developer asks for, and the limits on each number.
+import ./motion { Order }
+
+// A setting with decimals counts hundredths of its unit, so a height of 300 is three tiles.
+pub table Setting | label: Str     | unit: Str   | has_decimals: Bool | low: Int | high: Int | step: Int {
+  height          | "Jump height"  | "tiles"     | true               | 50       | 1000      | 10
+  duration        | "Time in air"  | "s"         | true               | 30       | 200       | 5
+  fall            | "Faster fall"  | "× gravity" | true               | 100      | 400       | 10
+  tap_height      | "Tap height"   | "%"         | false              | 10       | 100       | 5
+  tap_time        | "Tap lasts"    | "ms"        | false              | 10       | 300       | 10
+  run_speed       | "Run speed"    | "tiles/s"   | true               | 200      | 2000      | 10
+  width           | "Hero width"   | "tiles"     | true               | 10       | 300       | 5
+  coyote          | "Coyote time"  | "frames"    | false              | 0        | 12        | 1
+  gap             | "Gap width"    | "tiles"     | true               | 50       | 2000      | 10
+  ledge           | "Ledge height" | "tiles"     | true               | -600     | 1000      | 10
+  run_up          | "Run-up"       | "tiles"     | true               | 100      | 2000      | 10
+  frame_rate      | "Frame rate"   | "fps"       | false              | 20       | 240       | 1
+  tile_size       | "Tile size"    | "px"        | false              | 1        | 256       | 1
+}
+
+pub fn Setting.allows(self, value: Int) -> Bool { @low <= value <= @high }
+
+fn Setting.scale(self) -> F64 {
+  if @has_decimals { 100.0 } else { 1.0 }
+}
+
+// The value in the setting's own unit.
+pub fn Setting.number(self, value: Int) -> F64 { F64(value) / @scale() }
+
+// Reads what someone typed, to the nearest value that the setting can hold.
+pub fn Setting.read(self, text: Str) -> Int? {
+  claim if result is some(value) { @allows(value) }
+
+  number = try text.trim().replace(",", ".").replace("−", "-").to_float()
+  value = try (number * @scale()).round().to_int()
+  if @allows(value) { value } else { none }
+}
+
+// The closest value that's a whole number of steps, and within the limits.
+pub fn Setting.snap(self, number: F64) -> Int {
+  claim @allows(result)
+
+  steps = (number * @scale() / F64(@step)).round().to_int_clamped(-10_000, 10_000)
+  (steps * @step).clamp(@low, @high)
+}
+
+pub type Design {
+  pub readonly height: Int = 300,
+  pub readonly duration: Int = 80,
+  pub readonly fall: Int = 180,
+  pub readonly tap_height: Int = 50,
+  pub readonly tap_time: Int = 80,
+  pub readonly run_speed: Int = 700,
+  pub readonly width: Int = 80,
+  pub readonly coyote: Int = 0,
+  pub readonly gap: Int = 400,
+  pub readonly ledge: Int = 100,
+  pub readonly run_up: Int = 500,
+  pub readonly frame_rate: Int = 60,
+  pub readonly tile_size: Int = 16,
+  pub readonly order: Order = :velocity_first,
+  pub readonly is_corrected: Bool = false,
+  pub readonly needs_full_footing: Bool = false,
+}
+  // No field, slider or link can put a setting outside its limits.
+  claim every setting: Setting { setting.allows(@get(setting)) }
+
+pub fn Design.new() -> Design { Design {} }
+
+pub fn Design.get(self, setting: Setting) -> Int {
+  match setting {
+    :height => @height
+    :duration => @duration
+    :fall => @fall
+    :tap_height => @tap_height
+    :tap_time => @tap_time
+    :run_speed => @run_speed
+    :width => @width
+    :coyote => @coyote
+    :gap => @gap
+    :ledge => @ledge
+    :run_up => @run_up
+    :frame_rate => @frame_rate
+    :tile_size => @tile_size
+  }
+}
+
+// A value that's outside the setting's limits is ignored.
+pub fn Design.set(edit self, setting: Setting, value: Int) {
+  claim @get(setting) == if setting.allows(value) { value } else { old @get(setting) }
+  claim every other: Setting { other == setting or @get(other) == (old self).get(other) }
+
+  if not setting.allows(value) { return }
+  match setting {
+    :height => @height = value
+    :duration => @duration = value
+    :fall => @fall = value
+    :tap_height => @tap_height = value
+    :tap_time => @tap_time = value
+    :run_speed => @run_speed = value
+    :width => @width = value
+    :coyote => @coyote = value
+    :gap => @gap = value
+    :ledge => @ledge = value
+    :run_up => @run_up = value
+    :frame_rate => @frame_rate = value
+    :tile_size => @tile_size = value
+  }
+}
+
+pub fn Design.set_order(edit self, order: Order) { @order = order }
+
+pub fn Design.set_corrected(edit self, is_on: Bool) { @is_corrected = is_on }
+
+pub fn Design.set_full_footing(edit self, is_on: Bool) { @needs_full_footing = is_on }
+
+pub fn Design.number(self, setting: Setting) -> F64 { setting.number(@get(setting)) }
+
+// The time in the air, to the nearest whole frame.
+pub fn Design.air_frames(self) -> Int { (@duration * @frame_rate + 50) / 100 }
+
+// A game sees even the shortest tap for one frame.
+pub fn Design.tap_frames(self) -> Int { max(1, (@tap_time * @frame_rate + 500) / 1000) }

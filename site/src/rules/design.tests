@@ -1,0 +1,28 @@
+test "a typed number is read in the setting's own unit" {
+  expect Setting.height.read(" 3.25 ") == 325
+  expect Setting.height.read("3,25") == 325
+  expect Setting.duration.read(".5") == 50
+  expect Setting.duration.read("0.333") == 33
+  expect Setting.ledge.read("−1.5") == -150
+  expect Setting.frame_rate.read("59.94") == 60
+}
+
+test "text that isn't a number within the limits is refused" {
+  expect Setting.height.read(each("", "high", "0.49", "10.01", "-3", "nan", "inf", "1e99")) is none
+  expect Setting.height.read("0.5") == 50 and Setting.height.read("10") == 1000
+}
+
+test "a dragged value snaps to a step, and stops at the limits" {
+  expect Setting.gap.snap(4.26) == 430 and Setting.ledge.snap(-0.04) == 0
+  expect Setting.gap.snap(-7.0) == 50 and Setting.gap.snap(1e30) == 2000
+}
+
+test "times become the nearest whole number of frames" {
+  var design = Design()
+  expect design.air_frames() == 48 and design.tap_frames() == 5
+  design.set(:frame_rate, 144)
+  expect design.air_frames() == 115 and design.tap_frames() == 12
+  design.set(:frame_rate, 22)
+  design.set(:tap_time, 10)
+  expect design.air_frames() == 18 and design.tap_frames() == 1
+}

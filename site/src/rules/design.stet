@@ -1,5 +1,5 @@
 // Everything that the developer asks for, and the limits on each number.
-import ./motion { Order }
+import ./motion { Order, Press }
 
 // A setting with decimals counts hundredths of its unit, so a height of 300 is three tiles.
 pub table Setting | label: Str     | unit: Str   | has_decimals: Bool | low: Int | high: Int | step: Int {
@@ -121,3 +121,5 @@ pub fn Design.air_frames(self) -> Int { (@duration * @frame_rate + 50) / 100 }
 
 // A game sees even the shortest tap for one frame.
 pub fn Design.tap_frames(self) -> Int { max(1, (@tap_time * @frame_rate + 500) / 1000) }
+
+pub fn Design.tap(self) -> Press { :tapped(@tap_frames()) }

@@ -1,0 +1,58 @@
+import ./motion { Order }
+import ./samples { Sample, design_with }
+
+fn peak(physics: Physics, press: Press) -> F64 { physics.tiles(physics.arc(press).peak()) }
+
+test "the textbook's constants miss the height by half a frame of launch speed" {
+  // The launch is at 12 tiles/s, which is 0.1 tiles in half a frame.
+  var design = design_with([(:duration, 75), (:fall, 400)])
+  expect peak(textbook(design), :held) == 2.9
+  design.set_order(:position_first)
+  expect peak(textbook(design), :held) == 3.1
+  design.set_order(:averaged)
+  expect peak(textbook(design), :held) == 3.0
+}
+
+fn expect_on_target(design: Design) {
+  physics = corrected(design)
+  expect 0.0 < peak(physics, :held) - design.number(:height) < 0.003
+  expect physics.arc(:held).air_frames() == design.air_frames()
+}
+
+test "a corrected jump reaches its height, and lands on its frame" (sample: Sample) {
+  expect_on_target(sample.design())
+}
+
+test "the correction holds for the shortest jumps, which have very few frames to work with" {
+  set_time_limit(120s)
+  var design = design_with([(:height, each(50, 1000)), (:fall, each(100, 250, 400))])
+  design.set_order(each(Order.all))
+  for frame_rate in 20..=30 {
+    for duration in 30..=45 {
+      design.set(:frame_rate, frame_rate)
+      design.set(:duration, duration)
+      expect_on_target(design)
+    }
+  }
+}
+
+test "the correction holds for the longest jumps, whose constants have the fewest digits" {
+  var design = design_with([(:height, each(50, 1000)), (:duration, 200), (:frame_rate, 240)])
+  design.set_order(each(Order.all))
+  expect_on_target(design)
+}
+
+test "a corrected tap reaches its height, unless the hardest release can't stop it" (
+  sample: Sample,
+) {
+  design = sample.design()
+  physics = corrected(design)
+  excess = peak(physics, design.tap()) - design.number(:height) * design.number(:tap_height) / 100.0
+  is_hardest = physics.constants.release_gravity == 10 * physics.constants.rise_gravity
+  expect excess >= 0.0 and (excess < 0.003 or is_hardest)
+}
+
+test "the default tap is corrected to half the height" {
+  design = Design()
+  expect peak(corrected(design), design.tap()).is_near(1.5, 0.002)
+}

@@ -1,0 +1,73 @@
+// Two ledges with a gap between them, and what a hero's step from one frame to the next runs into.
+
+// Lengths are in ticks. They run from where the hero's front starts, and up from the near ledge.
+pub data Course {
+  near_edge: Int,
+  far_edge: Int,
+  ledge_top: Int,
+  pit_floor: Int,
+  hero_width: Int,
+  needs_full_footing: Bool,
+}
+
+// Where the hero is on one frame: its front, and its feet. Its back is a whole width behind.
+pub data Spot { front: Int, height: Int }
+
+pub type Outcome =
+  | cleared
+  | toehold    // It landed with its back over the gap, and full footing was asked for.
+  | too_early  // It came back down on the near ledge.
+  | clipped_corner
+  | hit_side
+  | fell
+
+pub fn Course.is_over_near_ledge(self, spot: Spot) -> Bool { spot.front - @hero_width < @near_edge }
+
+pub fn Course.is_inside_far_ledge(self, spot: Spot) -> Bool {
+  spot.front > @far_edge and spot.height < @ledge_top
+}
+
+// How the run ends in the step between two frames, or none if it goes on.
+//
+// If the hero passes the far edge in a step that also passes the ledge's top, an engine may land it
+// or stop it, by which axis it moves first. That clips the corner, and isn't counted as a landing.
+pub fn Course.contact(self, from: Spot, to: Spot) -> Outcome? {
+  spec has_landed = result == :cleared or result == :toehold
+  spec comes_down_on_top = from.front > @far_edge and from.height >= @ledge_top >= to.height
+  spec stops_exactly_on_top = from.height >= @ledge_top == to.height
+  spec is_caught_first =
+    @ledge_top < 0 and from.front - @hero_width < @near_edge and from.height > 0 >= to.height
+
+  claim has_landed
+    == (to.front > @far_edge
+      and (comes_down_on_top or stops_exactly_on_top)
+      and not is_caught_first)
+  claim if has_landed {
+    (result == :toehold) == (@needs_full_footing and to.front - @hero_width < @far_edge)
+  }
+
+  // Hitting the side is never a landing: whichever axis moves first, the hero meets the top.
+  claim if has_landed and from.front <= @far_edge {
+    from.height >= @ledge_top and to.height >= @ledge_top
+  }
+
+  // Nothing passes into the far ledge, or up through it, however fast it goes.
+  claim if to.front > @far_edge and min(from.height, to.height) < @ledge_top { result is not none }
+
+  is_back_on_near_ledge = @is_over_near_ledge(from) and from.height > 0 and to.height <= 0
+  if is_back_on_near_ledge and @ledge_top < 0 { return :too_early }
+  if to.front > @far_edge and @meet_far_ledge(from, to) is some(outcome) { return outcome }
+  if is_back_on_near_ledge { return :too_early }
+  if to.height <= @pit_floor { return :fell }
+  none
+}
+
+fn Course.meet_far_ledge(self, from: Spot, to: Spot) -> Outcome? {
+  if from.height < @ledge_top {
+    return if to.height < @ledge_top { :hit_side } else { :clipped_corner }
+  }
+
+  if to.height > @ledge_top { return none }
+  if to.height < @ledge_top and from.front <= @far_edge { return :clipped_corner }
+  if @needs_full_footing and to.front - @hero_width < @far_edge { :toehold } else { :cleared }
+}

@@ -1,0 +1,64 @@
+// One run at the gap. The takeoff window, the replay and the playable game all step this same code.
+import ./course { Course, Outcome, Spot }
+import ./design { Design }
+import ./motion { Body, Physics }
+
+// The pit's floor is this many hundredths of a tile below the lower ledge.
+const pit_depth = 200
+
+// A course and a hero to run it. `stride` is the ticks that the hero runs in a frame.
+pub data Level { physics: Physics, course: Course, stride: Int, coyote_frames: Int }
+
+pub fn Level.new(design: Design, physics: Physics) -> Level {
+  hundredth = physics.ticks(10)
+  course = Course {
+    near_edge: design.run_up * hundredth,
+    far_edge: (design.run_up + design.gap) * hundredth,
+    ledge_top: design.ledge * hundredth,
+    pit_floor: (min(0, design.ledge) - pit_depth) * hundredth,
+    hero_width: design.width * hundredth,
+    needs_full_footing: design.needs_full_footing,
+  }
+
+  stride = physics.ticks_per_frame(design.run_speed * 10)
+  Level { physics, course, stride, coyote_frames: design.coyote }
+}
+
+// The hero is at full speed from frame 0, and gets one jump.
+pub data Run {
+  frame: Int = 0,
+  front: Int = 0,
+  body: Body = Body {},
+  takeoff: Int? = none,
+  frames_off_ledge: Int = 0,
+  outcome: Outcome? = none,
+}
+
+pub fn Run.spot(self) -> Spot { Spot { front: @front, height: @body.height } }
+
+pub fn Level.can_jump(self, run: Run) -> Bool {
+  run.outcome is none and run.takeoff is none and run.frames_off_ledge <= @coyote_frames
+}
+
+// The run one frame later. One that has ended stays as it is.
+pub fn Level.advance(self, run: Run, is_down: Bool) -> Run {
+  claim if run.outcome is not none { result == run }
+  claim if run.outcome is none {
+    result.frame == run.frame + 1
+      and result.front == run.front + @stride
+      and result.outcome == @course.contact(run.spot(), result.spot())
+  }
+
+  if run.outcome is not none { return run }
+  var next = Run { ..run, frame: run.frame + 1, front: run.front + @stride }
+  if is_down and @can_jump(run) {
+    next.takeoff = run.frame
+    next.body = @physics.launch(run.body)
+  }
+
+  is_standing = next.takeoff is none and run.frames_off_ledge == 0
+  if not is_standing { next.body = @physics.step(next.body, is_down) }
+  if not @course.is_over_near_ledge(next.spot()) { next.frames_off_ledge += 1 }
+  next.outcome = @course.contact(run.spot(), next.spot())
+  next
+}

@@ -1,17 +1,19 @@
 // Two ledges with a gap between them, and what a hero's step from one frame to the next runs into.
 
+pub type Distance = Int where it >= 0
+
 // Lengths are in ticks. They run from where the hero's front starts, and up from the near ledge.
 pub data Course {
-  near_edge: Int,
-  far_edge: Int,
+  near_edge: Distance,
+  far_edge: Distance,
   ledge_top: Int,
   pit_floor: Int,
-  hero_width: Int,
+  hero_width: Distance,
   needs_full_footing: Bool,
 }
 
 // Where the hero is on one frame: its front, and its feet. Its back is a whole width behind.
-pub data Spot { front: Int, height: Int }
+pub data Spot { front: Distance, height: Int }
 
 pub type Outcome =
   | cleared

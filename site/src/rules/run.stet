@@ -1,5 +1,5 @@
 // One run at the gap. The takeoff window, the replay and the playable game all step this same code.
-import ./course { Course, Outcome, Spot }
+import ./course { Course, Distance, Outcome, Spot }
 import ./design { Design }
 import ./motion { Body, Physics }
 
@@ -7,7 +7,7 @@ import ./motion { Body, Physics }
 const pit_depth = 200
 
 // A course and a hero to run it. `stride` is the ticks that the hero runs in a frame.
-pub data Level { physics: Physics, course: Course, stride: Int, coyote_frames: Int }
+pub data Level { physics: Physics, course: Course, stride: Distance, coyote_frames: Int }
 
 pub fn Level.new(design: Design, physics: Physics) -> Level {
   hundredth = physics.ticks(10)
@@ -27,7 +27,7 @@ pub fn Level.new(design: Design, physics: Physics) -> Level {
 // The hero is at full speed from frame 0, and gets one jump.
 pub data Run {
   frame: Int = 0,
-  front: Int = 0,
+  front: Distance = 0,
   body: Body = Body {},
   takeoff: Int? = none,
   frames_off_ledge: Int = 0,
@@ -43,6 +43,8 @@ pub fn Level.can_jump(self, run: Run) -> Bool {
 // The run one frame later. One that has ended stays as it is.
 pub fn Level.advance(self, run: Run, is_down: Bool) -> Run {
   claim if run.outcome is not none { result == run }
+  claim result.takeoff == if is_down and @can_jump(run) { some(run.frame) } else { run.takeoff }
+  claim if not @can_jump(run) { not @can_jump(result) }
   claim if run.outcome is none {
     result.frame == run.frame + 1
       and result.front == run.front + @stride

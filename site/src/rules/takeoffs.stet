@@ -1,0 +1,104 @@
+// Tries a jump from every frame on which there can be one, and finds those that clear the gap.
+import ./course { Outcome }
+import ./motion { Press }
+import ./run { Level, Run }
+
+// A scripted player, who presses the button on frame `takeoff`.
+pub data Attempt { takeoff: Int, press: Press }
+
+const no_jump = Attempt { takeoff: 0, press: :tapped(0) }
+
+fn Attempt.is_down(self, frame: Int) -> Bool {
+  frame >= @takeoff and @press.is_down(frame - @takeoff)
+}
+
+// What an attempt means: the game is played from frame 0, with no shortcuts.
+spec fn played(level: Level, attempt: Attempt, frames: Int) -> Run {
+  if frames <= 0 { return Run {} }
+  level.advance(played(level, attempt, frames - 1), attempt.is_down(frames - 1))
+}
+
+spec fn ends_in(level: Level, attempt: Attempt, outcome: Outcome) -> Bool {
+  any frames: Int { played(level, attempt, frames).outcome == outcome }
+}
+
+// Every frame of an attempt, from the start to its outcome.
+pub fn trace_attempt(level: Level, attempt: Attempt) -> List<Run> {
+  claim every frame, run in result { run == played(level, attempt, frame) }
+  claim result.last()?.outcome is not none
+
+  var run = Run {}
+  var runs: List<Run> = [run]
+  while run.outcome is none {
+    invariant runs.size == run.frame + 1 and runs.last() == run
+    invariant every frame, earlier in runs { earlier == played(level, attempt, frame) }
+
+    run = level.advance(run, attempt.is_down(run.frame))
+    runs.push(run)
+  }
+
+  runs
+}
+
+// How a press on each frame ends, for all the frames on which the hero can jump. The attempts share
+// one run-up, so that a long one isn't played again for each of them.
+pub fn outcomes(level: Level, press: Press) -> List<Outcome> {
+  claim every takeoff, outcome in result { ends_in(level, Attempt { takeoff, press }, outcome) }
+
+  // The list stops just where the chance to jump does. Level.advance never gives that chance back.
+  claim every takeoff in 0..result.size { level.can_jump(played(level, no_jump, takeoff)) }
+  claim not level.can_jump(played(level, no_jump, result.size))
+
+  var found = List<Outcome>()
+  var approach = Run {}
+  while level.can_jump(approach) {
+    invariant approach.frame == found.size and approach == played(level, no_jump, found.size)
+    invariant every takeoff in 0..found.size { level.can_jump(played(level, no_jump, takeoff)) }
+    invariant every takeoff, outcome in found {
+      ends_in(level, Attempt { takeoff, press }, outcome)
+    }
+
+    attempt = Attempt { takeoff: approach.frame, press }
+    proof shares_run_up(level, attempt, approach.frame)
+    found.push(finish(level, approach, attempt))
+    approach = level.advance(approach, false)
+  }
+
+  found
+}
+
+fn finish(level: Level, start: Run, attempt: Attempt) -> Outcome {
+  proved require start.frame >= 0 and start == played(level, attempt, start.frame)
+  claim ends_in(level, attempt, result)
+
+  var run = start
+  loop {
+    invariant run.frame >= 0 and run == played(level, attempt, run.frame)
+
+    if run.outcome is some(outcome) { return outcome }
+    run = level.advance(run, attempt.is_down(run.frame))
+  }
+}
+
+// Until the button is pressed, every attempt is the same run.
+proof fn shares_run_up(level: Level, attempt: Attempt, frames: Int) {
+  require frames <= attempt.takeoff
+  claim played(level, attempt, frames) == played(level, no_jump, frames)
+
+  if frames > 0 { shares_run_up(level, attempt, frames - 1) }
+}
+
+// The takeoff frames that succeed, in order.
+pub fn window(outcomes: [Outcome]) -> List<Int> {
+  claim result == range_list(0, outcomes.size).filter(frame => outcomes[frame] == :cleared)
+
+  var frames = List<Int>()
+  for frame, outcome in outcomes {
+    if outcome == :cleared { frames.push(frame) }
+  }
+
+  frames
+}
+
+// Whether the hero gets across with no jump at all.
+pub fn can_run_across(level: Level) -> Bool { finish(level, Run {}, no_jump) == :cleared }

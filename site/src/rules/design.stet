@@ -2,20 +2,20 @@
 import ./motion { Order, Press }
 
 // A setting with decimals counts hundredths of its unit, so a height of 300 is three tiles.
-pub table Setting | label: Str     | unit: Str   | has_decimals: Bool | low: Int | high: Int | step: Int {
-  height          | "Jump height"  | "tiles"     | true               | 50       | 1000      | 10
-  duration        | "Time in air"  | "s"         | true               | 30       | 200       | 5
-  fall            | "Faster fall"  | "× gravity" | true               | 100      | 400       | 10
-  tap_height      | "Tap height"   | "%"         | false              | 10       | 100       | 5
-  tap_time        | "Tap lasts"    | "ms"        | false              | 10       | 300       | 10
-  run_speed       | "Run speed"    | "tiles/s"   | true               | 200      | 2000      | 10
-  width           | "Hero width"   | "tiles"     | true               | 10       | 300       | 5
-  coyote          | "Coyote time"  | "frames"    | false              | 0        | 12        | 1
-  gap             | "Gap width"    | "tiles"     | true               | 50       | 2000      | 10
-  ledge           | "Ledge height" | "tiles"     | true               | -600     | 1000      | 10
-  run_up          | "Run-up"       | "tiles"     | true               | 100      | 2000      | 10
-  frame_rate      | "Frame rate"   | "fps"       | false              | 20       | 240       | 1
-  tile_size       | "Tile size"    | "px"        | false              | 1        | 256       | 1
+pub table Setting | label: Str     | unit: Str | has_decimals: Bool | low: Int | high: Int | step: Int {
+  height          | "Jump height"  | "tiles"   | true               | 50       | 1000      | 10
+  duration        | "Time in air"  | "s"       | true               | 30       | 200       | 5
+  fall            | "Faster fall"  | "×"       | true               | 100      | 400       | 10
+  tap_height      | "Tap height"   | "%"       | false              | 10       | 100       | 5
+  tap_time        | "Tap lasts"    | "ms"      | false              | 10       | 300       | 10
+  run_speed       | "Run speed"    | "tiles/s" | true               | 200      | 2000      | 10
+  width           | "Hero width"   | "tiles"   | true               | 10       | 300       | 5
+  coyote          | "Coyote time"  | "frames"  | false              | 0        | 12        | 1
+  gap             | "Gap width"    | "tiles"   | true               | 50       | 2000      | 10
+  ledge           | "Ledge height" | "tiles"   | true               | -600     | 1000      | 10
+  run_up          | "Run-up"       | "tiles"   | true               | 100      | 2000      | 10
+  frame_rate      | "Frame rate"   | "fps"     | false              | 20       | 240       | 1
+  tile_size       | "Tile size"    | "px"      | false              | 1        | 256       | 1
 }
 
 pub fn Setting.allows(self, value: Int) -> Bool { @low <= value <= @high }

@@ -7,7 +7,7 @@
 pub table Order  | label: Str       | formula: Str {
   velocity_first | "Velocity first" | "v -= g·dt; y += v·dt"
   position_first | "Position first" | "y += v·dt; v -= g·dt"
-  averaged       | "Averaged"       | "y += (v − g·dt/2)·dt; v -= g·dt"
+  averaged       | "Averaged"       | "y += (v + new v)/2·dt"
 }
 
 // A constant counts thousandths of a tile, per second or per second squared.

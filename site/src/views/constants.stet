@@ -1,0 +1,61 @@
+// The four constants, and whether they give the jump that was asked for.
+import ../rules/wording
+import ../workbench
+
+pub view ConstantsCard() {
+  live constants = workbench.physics.constants
+
+  <section class="card constants">
+    <header>
+      <h2>"Your constants"</h2>
+      <div class="segmented" role="group" aria-label="Which constants">
+        <Choice label="Textbook" is_corrected={false}/>
+        <Choice label="Corrected" is_corrected={true}/>
+      </div>
+    </header>
+    <dl>
+      <Figure name="Launch speed" value={@constants.launch_speed} unit="tiles/s"/>
+      <Figure name="Gravity rising" value={@constants.rise_gravity} unit="tiles/s²"/>
+      <Figure name="Gravity falling" value={@constants.fall_gravity} unit="tiles/s²"/>
+      <Figure name="Gravity once let go" value={@constants.release_gravity} unit="tiles/s²"/>
+    </dl>
+    <Accuracy/>
+  </section>
+}
+
+view Choice(label: Str, is_corrected: Bool) {
+  <button
+    aria-pressed={workbench.design.is_corrected == is_corrected}
+    on.click={workbench.set_corrected(is_corrected)}
+  >
+    {label}
+  </button>
+}
+
+view Figure(name: Str, value: Int, unit: Str) {
+  <div><dt>{name}</dt><dd><b>{wording.thousandths(value)}</b> " {unit}"</dd></div>
+}
+
+view Accuracy() {
+  design = workbench.design
+  peak = wording.tiles(workbench.physics.tiles(workbench.held_arc.peak()))
+  air_time = wording.frames(workbench.held_arc.air_frames())
+  wanted_peak = wording.tiles(design.number(:height))
+  wanted_air_time = wording.frames(design.air_frames())
+  is_on_target = peak == wanted_peak and air_time == wanted_air_time
+
+  <p class="accuracy" class.on-target={is_on_target}>
+    <span>
+      "At {design.frame_rate} fps, a held jump really goes " <b>{peak}</b> " high and lasts "
+      <b>{air_time}</b>
+      if is_on_target {
+        ", as you asked."
+      } else {
+        ". You asked for {wanted_peak} and {wanted_air_time}."
+      }
+    </span>
+    if not is_on_target and not design.is_corrected {
+      <button class="link" on.click={workbench.set_corrected(true)}>"Correct it"</button>
+    }
+  </p>
+}

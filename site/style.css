@@ -14,10 +14,9 @@
   --tapped: #5ad7f0;
   --good: #5fdc8b;
   --bad: #ff6b7a;
-  background: var(--night);
 }
 
-body { background: var(--night) }
+:root, .dark { --background: var(--night) }
 
 .page {
   max-width: 92rem;

@@ -1,5 +1,6 @@
 import ./views/constants { ConstantsCard }
 import ./views/controls { Controls }
+import ./views/gap { GapCard }
 
 view Page() {
   <div class="page dark">
@@ -10,7 +11,7 @@ view Page() {
       </hgroup>
     </header>
     <main>
-      <div class="results"><ConstantsCard/></div>
+      <div class="results"><ConstantsCard/><GapCard/></div>
       <Controls/>
     </main>
   </div>

@@ -1,11 +1,7 @@
 import test_tabs { BrowserTab, css, open_tab, role }
+import ./steps { enter }
 
 with test_tabs
-
-fn enter(tab: BrowserTab, label: Str, text: Str) {
-  tab.type(label, text)
-  tab.press_in(label, "enter")
-}
 
 fn constants(tab: BrowserTab) -> List<Text> { tab.texts(css(".constants dd b")) }
 

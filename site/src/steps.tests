@@ -1,0 +1,28 @@
+// Steps that the page tests share.
+import test_tabs { BrowserTab, css, open_tab }
+
+pub fn enter(tab: BrowserTab, label: Str, text: Str) {
+  tab.type(label, text)
+  tab.press_in(label, "enter")
+}
+
+pub fn text_of(tab: BrowserTab, selector: Str) -> Text { tab.texts(css(selector)).join(" | ") }
+
+// Opens a design that's small enough to work by hand. Launch speed is 20 tiles/s and gravity is
+// 100 tiles/s², which at 20 fps is a tile a frame, less a quarter of a tile in each frame.
+//
+// Held, the heights are 0, 0.75, 1.25, 1.5, 1.5, 1.25, 0.75, 0, -1 and -2.25.
+// Tapped, they're 0, 0.75, 1.05, 0.9, 0.5, -0.15, -1.05 and -2.2.
+//
+// The hero is a tile wide and runs half a tile a frame, so it can jump on frames 0 to 7. The near
+// edge is at 3, and its front passes the far edge, at 4.75, between frames 9 and 10.
+pub fn open_small_design() -> BrowserTab {
+  tab = open_tab("/")
+  fields = [
+    ("Frame rate", "20"), ("Jump height", "2"), ("Time in air", "0.4"), ("Faster fall", "1"),
+    ("Tap lasts", "50"), ("Tap height", "75"), ("Run speed", "10"), ("Hero width", "1"),
+    ("Run-up", "3"), ("Gap width", "1.75"), ("Ledge height", "1"),
+  ]
+  for (label, text) in fields { enter(tab, label, text) }
+  tab
+}

@@ -1,0 +1,46 @@
+// The card that tries the jump against the gap.
+import ../rules/report
+import ../rules/takeoffs
+import ../workbench { Jump }
+import ./timeline { Timeline }
+
+pub view GapCard() {
+  <section class="card gap">
+    <header><Verdict/></header>
+    <Caption/>
+    <Timeline/>
+    <Notes/>
+  </section>
+}
+
+view Verdict() {
+  kind = Jump.all.first_where(it => not workbench.window(it).is_empty())
+
+  <h2>
+    if kind is some(working) {
+      <span class="yes">"Cleared"</span>
+      " by a {working.name} jump on {report.window_frames(workbench.outcomes(working))}"
+    } else {
+      <span class="no">"Not cleared"</span> " by a jump on any frame"
+    }
+  </h2>
+}
+
+view Caption() {
+  last = workbench.attempt.last() else return
+
+  <p class="caption" role="status">
+    <b>"{workbench.jump.label} from frame {workbench.takeoff}:"</b>
+    " the hero {report.ending(workbench.level, last)}"
+  </p>
+}
+
+view Notes() {
+  if takeoffs.can_run_across(workbench.level) {
+    <p class="note">"The hero gets across without jumping at all, so this gap is no obstacle."</p>
+  } else if Jump.all.any(kind => workbench.window(kind).has(0)) {
+    <p class="note">
+      "A jump works on the very first frame, so a longer run-up may widen the window."
+    </p>
+  }
+}

@@ -1,0 +1,83 @@
+import test_tabs { BrowserTab, css }
+import ../steps { enter, open_small_design, text_of }
+
+with test_tabs
+
+// The outcome of each cell of a strip, read from the widths of its colored stretches.
+fn cells(tab: BrowserTab, kind: Str) -> List<Text> {
+  var found = List<Text>()
+  for i in 1..=tab.count(css(".strip.{kind} .cells span")) {
+    stretch = css(".strip.{kind} .cells span:nth-of-type({i})")
+    (_, width) = (tab.attribute(stretch, "style") else "").cut(':')
+    for _ in 0..((width else "").replace(";", "").trim().to_int() else panic("no width")) {
+      found.push((tab.attribute(stretch, "class") else "").cut(' ').0)
+    }
+  }
+
+  found
+}
+
+test "the strips and the counts match the takeoffs worked by hand" {
+  tab = open_small_design()
+  expect cells(tab, "held").join(" ")
+    == "too_early too_early hit_side hit_side clipped_corner cleared cleared cleared"
+  expect cells(tab, "tapped").join(" ")
+    == "too_early too_early too_early too_early hit_side hit_side hit_side clipped_corner"
+  expect text_of(tab, ".gap h2") == "Cleared by a held jump on frames 5 to 7"
+  expect text_of(tab, ".size b") == "3 frames | 0 frames"
+  expect text_of(tab, ".size small") == "150 ms, fair"
+  expect text_of(tab, ".key li") == "Lands | Too early | Clips the corner | Hits the side"
+
+  enter(tab, "Ledge height", "0.5")
+  expect text_of(tab, ".size b") == "4 frames | 2 frames"
+}
+
+test "picking a takeoff says how it ends" {
+  tab = open_small_design()
+  expect text_of(tab, ".caption")
+    == "Held from frame 6: the hero lands on frame 12, with its front 1.25 tiles past the edge."
+  tab.type("Held takeoff frame", "3")
+  expect text_of(tab, ".caption")
+    == "Held from frame 3: the hero hits the side on frame 10, 1 tile below the top."
+  tab.click("Tapped")
+  expect text_of(tab, ".caption")
+    == "Tapped from frame 3: the hero comes back down on the near ledge, on frame 8."
+  tab.type("Held takeoff frame", "4")
+  expect text_of(tab, ".caption")
+    .starts_with("Held from frame 4: the hero clips the corner on frame 10.")
+}
+
+test "a gap that's too wide has no window, and shows the last chance to jump" {
+  tab = open_small_design()
+  tab.type("Held takeoff frame", "2")
+  enter(tab, "Gap width", "6")
+  expect text_of(tab, ".gap h2") == "Not cleared by a jump on any frame"
+  expect text_of(tab, ".caption")
+    == "Held from frame 7: the hero falls into the pit, 1 tile short of the far side."
+}
+
+test "the hero's width, its footing and coyote time each change the window" {
+  tab = open_small_design()
+  tab.click("The whole hero must land on the ledge")
+  expect text_of(tab, ".gap h2") == "Cleared by a held jump on frames 6 to 7"
+  tab.type("Held takeoff frame", "5")
+  expect text_of(tab, ".caption")
+    == "Held from frame 5: the hero lands with 0.25 tiles of its width over the gap."
+  tab.click("The whole hero must land on the ledge")
+  enter(tab, "Hero width", "0.5")
+  expect text_of(tab, ".gap h2") == "Cleared by a held jump on frames 5 to 6"
+  enter(tab, "Coyote time", "1")
+  expect text_of(tab, ".gap h2") == "Cleared by a held jump on frames 5 to 7"
+}
+
+test "the page points out a gap that needs no jump, and a run-up that cuts the window short" {
+  tab = open_small_design()
+  expect text_of(tab, ".gap .note") == ""
+  enter(tab, "Ledge height", "-2")
+  expect text_of(tab, ".gap .note").contains("without jumping at all")
+  enter(tab, "Ledge height", "1")
+  enter(tab, "Run-up", "1")
+  expect text_of(tab, ".gap .note") == ""
+  enter(tab, "Gap width", "1.25")
+  expect text_of(tab, ".gap .note").contains("a longer run-up")
+}

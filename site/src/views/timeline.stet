@@ -1,0 +1,69 @@
+// A strip for each kind of jump, with a cell for every takeoff frame in the color of its outcome.
+import ../rules/course { Outcome }
+import ../rules/report
+import ../rules/wording
+import ../workbench { Jump }
+
+// With more frames than this, the lines between the cells would hide their colors.
+const most_ruled_cells = 160
+
+pub view Timeline() {
+  live seen = Outcome.all.filter(it => Jump.all.any(kind => workbench.outcomes(kind).has(it)))
+
+  <div class="timeline" style.--cells={workbench.last_takeoff + 1}>
+    for kind in Jump.all { <Strip kind={kind}/> }
+    <div class="key">
+      <span>"Takeoff frames 0 to {workbench.last_takeoff}. Pick one to see it."</span>
+      <ul>
+        for outcome in @seen {
+          <li class={outcome.name}>{report.outcome_label(outcome)}</li>
+        }
+      </ul>
+    </div>
+  </div>
+}
+
+view Strip(kind: Jump) {
+  live outcomes = workbench.outcomes(kind)
+  live is_shown = workbench.jump == kind
+  live outcome = @outcomes.get(workbench.takeoff) else Outcome.fell
+
+  <div class="strip {kind.name}" class.shown={@is_shown}>
+    <button class="small" aria-pressed={@is_shown} on.click={workbench.choose_jump(kind)}>
+      {kind.label}
+    </button>
+    <div class="cells" class.ruled={@outcomes.size <= most_ruled_cells}>
+      for stretch in report.stretches(@outcomes) key stretch.first {
+        <span
+          class={stretch.outcome.name}
+          style.flex-grow={stretch.last - stretch.first + 1}
+        ></span>
+      }
+      if @is_shown { <i class="cursor" style.--frame={workbench.takeoff}></i> }
+      <input
+        type="range"
+        aria-label="{kind.label} takeoff frame"
+        aria-valuetext="Frame {workbench.takeoff}: {report.outcome_label(@outcome)}"
+        min="0"
+        max={workbench.last_takeoff}
+        value={workbench.takeoff}
+        on.pointerdown={workbench.choose_takeoff(kind, workbench.takeoff)}
+        on.input={workbench.choose_takeoff(kind, value)}
+      />
+    </div>
+    <WindowSize kind={kind}/>
+  </div>
+}
+
+view WindowSize(kind: Jump) {
+  size = workbench.window(kind).size
+
+  <p class="size" class.open={size > 0}>
+    <b>{wording.frames(size)}</b>
+    if size > 0 {
+      <small>
+        "{wording.milliseconds(workbench.physics, size)}, {report.difficulty(size, workbench.design.frame_rate)}"
+      </small>
+    }
+  </p>
+}

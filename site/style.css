@@ -67,10 +67,29 @@ main {
     align-items: center;
     justify-content: space-between;
     gap: 0.5rem 1rem;
+    margin: 0;
   }
 
   h2 { font-size: 1.05rem }
   p { margin: 0 }
+}
+
+.legend {
+  display: flex;
+  flex-wrap: wrap;
+  gap: 0 0.9rem;
+  margin: 0;
+  padding: 0;
+  color: #bdb9dc;
+  font-size: 0.78rem;
+  list-style: none;
+
+  li { display: flex; align-items: center; gap: 0.35rem; margin: 0 }
+  li[class]::before { content: ""; width: 7px; height: 7px; border-radius: 50% }
+  li.ideal::before { width: 16px; height: 1.5px; border-radius: 0; background: white }
+  li.takeoffs::before { width: 2.5px; height: 10px; border-radius: 0; background: var(--good) }
+  li.held::before { background: var(--held) }
+  li.tapped::before { background: var(--tapped) }
 }
 
 @media (width < 62rem) {

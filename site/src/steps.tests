@@ -26,3 +26,29 @@ pub fn open_small_design() -> BrowserTab {
   for (label, text) in fields { enter(tab, label, text) }
   tab
 }
+
+// Every number in an attribute, such as a path or a transform.
+pub fn numbers_in(tab: BrowserTab, selector: Str, attribute: Str) -> List<F64> {
+  text = tab.attribute(css(selector), attribute) else panic("{selector} has no {attribute}")
+  var spaced = ""
+  for c in text.replace("h0", "").replace("v9", "").bytes {
+    spaced.push(if c is '0'..='9' | '.' | '-' { c } else { ' ' })
+  }
+
+  spaced.words().list().filter_map(word => word.utf8()?.to_float())
+}
+
+// Reads a drawing on the stage back as points, in tiles from the near ledge's corner.
+pub fn stage_points(tab: BrowserTab, selector: Str, attribute: Str) -> List<(F64, F64)> {
+  [left, ground, scale] = numbers_in(tab, ".near", "transform") else panic("no near ledge")
+  numbers = numbers_in(tab, selector, attribute)
+  List.filled_by(
+    numbers.size / 2,
+    i => (
+      ((numbers[2 * i] - left) / scale).round_to(2) + 0.0,
+      ((ground - numbers[2 * i + 1]) / scale).round_to(2) + 0.0,
+    ),
+  )
+}
+
+pub fn hero_position(tab: BrowserTab) -> (F64, F64) { stage_points(tab, ".hero", "transform")[0] }

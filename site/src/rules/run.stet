@@ -64,3 +64,13 @@ pub fn Level.advance(self, run: Run, is_down: Bool) -> Run {
   next.outcome = @course.contact(run.spot(), next.spot())
   next
 }
+
+// Where a game would draw the hero's feet. A frame that sinks into the ground is put back on top of
+// it.
+pub fn Level.resting_height(self, run: Run) -> Int {
+  match run.outcome {
+    some(:cleared | :toehold) => @course.ledge_top
+    some(:too_early) => 0
+    else => max(run.body.height, @course.pit_floor)
+  }
+}

@@ -2,11 +2,13 @@
 import ../rules/report
 import ../rules/takeoffs
 import ../workbench { Jump }
+import ./stage { Stage }
 import ./timeline { Timeline }
 
 pub view GapCard() {
   <section class="card gap">
     <header><Verdict/></header>
+    <div class="screen"><Stage/><Legend/></div>
     <Caption/>
     <Timeline/>
     <Notes/>
@@ -24,6 +26,16 @@ view Verdict() {
       <span class="no">"Not cleared"</span> " by a jump on any frame"
     }
   </h2>
+}
+
+view Legend() {
+  <ul class="legend">
+    <li class="ideal">"Ideal arc"</li>
+    <li class="held">"Held"</li>
+    <li class="tapped">"Tapped"</li>
+    <li class="takeoffs">"Good takeoffs"</li>
+    <li>"Each mark is the front foot on one frame"</li>
+  </ul>
 }
 
 view Caption() {

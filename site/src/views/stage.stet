@@ -1,0 +1,124 @@
+// The picture of the gap, with the ideal arcs laid over the stepped positions.
+import ../rules/ideal { Ideal }
+import ../rules/run { Run }
+import ../rules/takeoffs { Attempt }
+import ../rules/wording
+import ../workbench { Jump }
+import ./camera { Bounds, Camera, Point, sample }
+import ./scenery
+
+fn tiles(ticks: Int) -> F64 { workbench.physics.tiles(ticks) }
+
+fn point_of(run: Run) -> Point { Point { x: tiles(run.front), y: tiles(run.body.height) } }
+
+live near_edge = tiles(workbench.level.course.near_edge)
+live far_edge = tiles(workbench.level.course.far_edge)
+live ledge_top = tiles(workbench.level.course.ledge_top)
+live pit_floor = tiles(workbench.level.course.pit_floor)
+live hero_width = tiles(workbench.level.course.hero_width)
+
+// The scene has room for the longest jump, so it stays still whichever takeoff is shown.
+live scene = {
+  longest = takeoffs.trace_attempt(workbench.level, Attempt {
+    takeoff: workbench.last_takeoff,
+    press: :held,
+  })
+
+  peak = max(workbench.design.number(:height), tiles(workbench.held_arc.peak()))
+  Bounds {
+    left: -@hero_width - 0.5,
+    right: max(@far_edge + 3.0, tiles(longest.last()?.front else 0) + 1.0),
+    bottom: @pit_floor - 0.4,
+    top: max(peak, @ledge_top) + scenery.hero_height + 0.3,
+  }
+}
+
+pub view Stage() {
+  live camera = Camera.fit(840.0, 340.0, @scene)
+
+  <svg
+    class="stage {workbench.jump.name}"
+    viewBox="0 0 {@camera.width} {@camera.height}"
+    role="img"
+    aria-label="The hero's jump over the gap"
+  >
+    <Terrain camera={@camera}/>
+    <Measures camera={@camera}/>
+    // The chosen kind of jump is drawn last, since the two begin with the same frames.
+    for kind in Jump.all.sorted_by(it => it == workbench.jump) {
+      <Flight camera={@camera} kind={kind}/>
+    }
+    <Heroes camera={@camera}/>
+  </svg>
+}
+
+view Terrain(camera: Camera) {
+  <scenery.Backdrop camera={camera}/>
+  <scenery.Grid camera={camera} near_edge={@near_edge}/>
+  <scenery.Pit camera={camera} near_edge={@near_edge} far_edge={@far_edge} floor={@pit_floor}/>
+  <scenery.Ledge class="near" camera={camera} edge={@near_edge} top={0.0} end={camera.bounds.left}/>
+  <scenery.Ledge
+    class="far"
+    camera={camera}
+    edge={@far_edge}
+    top={@ledge_top}
+    end={camera.bounds.right}
+  />
+}
+
+// The height that was asked for, the width of the gap, and where a takeoff succeeds.
+view Measures(camera: Camera) {
+  target = workbench.design.number(:height)
+  ruler = camera.y(@pit_floor + 0.5)
+  fronts = workbench.window(workbench.jump).map(frame => tiles(frame * workbench.level.stride))
+
+  <path class="target" d="M0 {camera.y(target)}H{camera.width}"/>
+  <text x="10" y={camera.y(target) - 6.0}>"Asked for: {wording.tiles(target)}"</text>
+  <path class="ruler" d="M{camera.x(@near_edge)} {ruler}H{camera.x(@far_edge)}"/>
+  <text x={camera.x((@near_edge + @far_edge) / 2.0)} y={ruler - 6.0} text-anchor="middle">
+    {wording.tiles(@far_edge - @near_edge)}
+  </text>
+  <path class="window" d={fronts.map(x => "M{camera.x(x)} {camera.y(0.0)}v9").join("")}/>
+}
+
+view Heroes(camera: Camera) {
+  last = workbench.attempt.last() else return
+
+  if workbench.attempt.get(workbench.takeoff) is some(start) {
+    <scenery.Ghost
+      camera={camera}
+      front={tiles(start.front)}
+      feet={tiles(start.body.height)}
+      width={@hero_width}
+    />
+  }
+  <scenery.Hero
+    camera={camera}
+    front={tiles(last.front)}
+    feet={tiles(workbench.level.resting_height(last))}
+    width={@hero_width}
+    is_hurt={last.outcome is some(:hit_side | :clipped_corner | :fell)}
+  />
+}
+
+// One kind of jump from the chosen takeoff. The marks follow the hero's front foot.
+view Flight(camera: Camera, kind: Jump) {
+  live attempt = Attempt { takeoff: workbench.takeoff, press: workbench.press(kind) }
+  live points = takeoffs.trace_attempt(workbench.level, @attempt)[@attempt.takeoff..].map(point_of)
+  live spacing = tiles(workbench.level.stride) * camera.scale()
+
+  <g class="flight {kind.name}" class.faint={kind != workbench.jump}>
+    <path class="ideal" d={camera.line(ideal_curve(kind, @points))}/>
+    <path class="steps" d={camera.dots(@points)} stroke-width={(@spacing * 0.75).clamp(2.5, 7.0)}/>
+  </g>
+}
+
+// The ideal jump from the same takeoff, for as long as the stepped one lasts.
+fn ideal_curve(kind: Jump, stepped: [Point]) -> List<Point> {
+  start = stepped.first() else return []
+  ideal = Ideal(workbench.design)
+  sample(workbench.physics.seconds(stepped.size - 1), time => Point {
+    x: start.x + workbench.design.number(:run_speed) * time,
+    y: start.y + ideal.height_at(workbench.press(kind), time),
+  })
+}

@@ -1,0 +1,33 @@
+import test_tabs { css }
+import ../steps { hero_position, open_small_design, stage_points, text_of }
+
+with test_tabs
+
+test "the dots are the stepped positions that were worked by hand" {
+  tab = open_small_design()
+  expect stage_points(tab, ".flight.held .steps", "d")
+    == [(0.0, 0.0), (0.5, 0.75), (1.0, 1.25), (1.5, 1.5), (2.0, 1.5), (2.5, 1.25), (3.0, 0.75)]
+  expect stage_points(tab, ".flight.tapped .steps", "d")
+    == [(0.0, 0.0), (0.5, 0.75), (1.0, 1.05), (1.5, 0.9), (2.0, 0.5)]
+}
+
+test "the ideal arcs peak at the heights that were asked for" {
+  tab = open_small_design()
+  held = stage_points(tab, ".flight.held .ideal", "d")
+  expect held.first() == (0.0, 0.0) and held.has((2.0, 2.0)) and held.last() == (3.0, 1.5)
+  expect stage_points(tab, ".flight.tapped .ideal", "d").map(point => point.1).max() == 1.5
+  expect stage_points(tab, ".target", "d")[0].1 == 2.0
+  expect text_of(tab, ".stage text") == "Asked for: 2 tiles | 1.75 tiles"
+}
+
+test "the ledge, the good takeoffs and the hero are drawn where the rules have them" {
+  tab = open_small_design()
+  expect stage_points(tab, ".far", "transform")[0] == (1.75, 1.0)
+  expect stage_points(tab, ".window", "d") == [(-0.5, 0.0), (0.0, 0.0), (0.5, 0.0)]
+  expect hero_position(tab) == (3.0, 1.0) and tab.count(css(".hurt")) == 0
+  expect tab.attribute(css(".hero .body"), "width") == "1"
+
+  tab.type("Held takeoff frame", "2")
+  expect stage_points(tab, ".ghost-hero", "transform")[0] == (-2.0, 0.0)
+  expect hero_position(tab) == (2.0, -1.0) and tab.count(css(".hurt")) == 1
+}

@@ -4,11 +4,13 @@ import ../rules/takeoffs
 import ../workbench { Jump }
 import ./stage { Stage }
 import ./timeline { Timeline }
+import ./transport { SlowSwitch, Transport }
 
 pub view GapCard() {
   <section class="card gap">
-    <header><Verdict/></header>
+    <header><Verdict/><SlowSwitch/></header>
     <div class="screen"><Stage/><Legend/></div>
+    <Transport/>
     <Caption/>
     <Timeline/>
     <Notes/>

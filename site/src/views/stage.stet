@@ -1,4 +1,5 @@
 // The picture of the gap, with the ideal arcs laid over the stepped positions.
+import ../replay
 import ../rules/ideal { Ideal }
 import ../rules/run { Run }
 import ../rules/takeoffs { Attempt }
@@ -82,7 +83,7 @@ view Measures(camera: Camera) {
 }
 
 view Heroes(camera: Camera) {
-  last = workbench.attempt.last() else return
+  shown = workbench.attempt.get(replay.frame) else return
 
   if workbench.attempt.get(workbench.takeoff) is some(start) {
     <scenery.Ghost
@@ -94,10 +95,10 @@ view Heroes(camera: Camera) {
   }
   <scenery.Hero
     camera={camera}
-    front={tiles(last.front)}
-    feet={tiles(workbench.level.resting_height(last))}
+    front={tiles(shown.front)}
+    feet={tiles(workbench.level.resting_height(shown))}
     width={@hero_width}
-    is_hurt={last.outcome is some(:hit_side | :clipped_corner | :fell)}
+    is_hurt={shown.outcome is some(:hit_side | :clipped_corner | :fell)}
   />
 }
 
@@ -105,11 +106,22 @@ view Heroes(camera: Camera) {
 view Flight(camera: Camera, kind: Jump) {
   live attempt = Attempt { takeoff: workbench.takeoff, press: workbench.press(kind) }
   live points = takeoffs.trace_attempt(workbench.level, @attempt)[@attempt.takeoff..].map(point_of)
+  live is_whole = replay.frame == replay.last_frame
+  live so_far = if @is_whole {
+    @points.size
+  } else {
+    (replay.frame - @attempt.takeoff + 1).clamp(0, @points.size)
+  }
+
   live spacing = tiles(workbench.level.stride) * camera.scale()
 
   <g class="flight {kind.name}" class.faint={kind != workbench.jump}>
     <path class="ideal" d={camera.line(ideal_curve(kind, @points))}/>
-    <path class="steps" d={camera.dots(@points)} stroke-width={(@spacing * 0.75).clamp(2.5, 7.0)}/>
+    <path
+      class="steps"
+      d={camera.dots(@points[..@so_far])}
+      stroke-width={(@spacing * 0.75).clamp(2.5, 7.0)}
+    />
   </g>
 }
 

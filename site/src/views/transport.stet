@@ -1,0 +1,42 @@
+// The controls that replay an attempt, or step through it.
+import icons { Icon }
+import ../replay
+import ../rules/wording
+import ../workbench
+
+pub view Transport() {
+  run = workbench.attempt.get(replay.frame) else return
+  height = wording.fixed(workbench.physics.tiles(run.body.height), 2)
+
+  <div class="transport">
+    <button class="small" on.click={replay.toggle()}>
+      if replay.is_running {
+        <Icon name={icons.pause}/> "Pause"
+      } else {
+        <Icon name={icons.play}/>
+        if replay.frame == replay.last_frame { "Replay" } else { "Resume" }
+      }
+    </button>
+    <input
+      type="range"
+      aria-label="Frame"
+      min="0"
+      max={replay.last_frame}
+      value={replay.frame}
+      on.input={replay.show_frame(value)}
+    />
+    <span class="readout">"Frame {replay.frame}, height {height}"</span>
+  </div>
+}
+
+pub view SlowSwitch() {
+  <label class="slow">
+    <input
+      type="checkbox"
+      role="switch"
+      checked={replay.is_slow}
+      on.change={replay.set_slow(checked)}
+    />
+    "Slow motion"
+  </label>
+}

@@ -1,0 +1,38 @@
+import test_tabs { wait }
+import ../steps { enter, hero_position, open_small_design, stage_points, text_of }
+
+with test_tabs
+
+test "the frame slider moves the hero, and shows the dots up to that frame" {
+  tab = open_small_design()
+  tab.type("Frame", "8")
+  expect text_of(tab, ".readout") == "Frame 8, height 1.25" and hero_position(tab) == (1.0, 1.25)
+  expect stage_points(tab, ".flight.held .steps", "d").size == 3
+  tab.type("Frame", "0")
+  expect hero_position(tab) == (-3.0, 0.0)
+}
+
+test "a replay runs at the game's own rate, and can be paused and slowed" {
+  tab = open_small_design()
+  tab.click("Replay")
+  wait(245ms)
+  tab.click("Pause")
+  wait(1s)
+  expect text_of(tab, ".readout") == "Frame 4, height 0.00"
+  tab.click("Slow motion")
+  tab.click("Resume")
+  wait(700ms)
+  expect text_of(tab, ".readout") == "Frame 7, height 0.75"
+  wait(2s)
+  expect hero_position(tab) == (3.0, 1.0) and tab.is_visible("Replay")
+}
+
+test "a change to the design ends a replay, and shows the new attempt whole" {
+  tab = open_small_design()
+  tab.click("Replay")
+  wait(100ms)
+  enter(tab, "Ledge height", "0")
+
+  // The window is now frames 3 to 7, so the takeoff is on frame 5.
+  expect tab.is_visible("Replay") and text_of(tab, ".readout") == "Frame 12, height 0.00"
+}

@@ -32,6 +32,8 @@ pub live takeoff = min(@chosen_takeoff else middle(window(@jump)) else @last_tak
 pub live attempt =
   takeoffs.trace_attempt(@level, Attempt { takeoff: @takeoff, press: press(@jump) })
 
+pub fn tiles(ticks: Int) -> F64 { @physics.tiles(ticks) }
+
 pub fn press(kind: Jump) -> Press {
   if kind == :held { :held } else { @design.tap() }
 }

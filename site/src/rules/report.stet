@@ -76,3 +76,17 @@ expect window_frames([:cleared, :fell]) == "frame 0"
 
 expect [1, 5, 6, 11, 12].map(size => difficulty(size, 60))
   == ["frame-perfect", "tight", "fair", "fair", "generous"]
+
+// What a player who missed should do differently, given the window for a held jump.
+pub fn advice(pressed_on: Int?, held_window: [Int]) -> Text {
+  pressed = pressed_on else return ""
+  nearest =
+    held_window.min_by(frame => (frame - pressed).abs()) else return "No held jump clears this gap."
+
+  if nearest == pressed {
+    return "The timing was right, so hold the button for longer."
+  }
+
+  direction = if pressed < nearest { "early" } else { "late" }
+  "That's {wording.frames((nearest - pressed).abs())} {direction} for a held jump."
+}

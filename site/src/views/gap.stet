@@ -1,17 +1,24 @@
 // The card that tries the jump against the gap.
+import ../game
 import ../rules/report
 import ../rules/takeoffs
 import ../workbench { Jump }
+import ./gamepad
 import ./stage { Stage }
 import ./timeline { Timeline }
 import ./transport { SlowSwitch, Transport }
 
 pub view GapCard() {
   <section class="card gap">
-    <header><Verdict/><SlowSwitch/></header>
-    <div class="screen"><Stage/><Legend/></div>
-    <Transport/>
-    <Caption/>
+    <header><Verdict/><div class="row"><SlowSwitch/><gamepad.PlayButton/></div></header>
+    <div class="screen">
+      <Stage/>
+      if game.is_on { <gamepad.Pad/> } else { <Legend/> }
+    </div>
+    if game.is_on { <gamepad.Score/> } else { <Transport/> }
+    <p class="caption" role="status">
+      if game.is_on { <gamepad.Commentary/> } else { <Caption/> }
+    </p>
     <Timeline/>
     <Notes/>
   </section>
@@ -43,10 +50,8 @@ view Legend() {
 view Caption() {
   last = workbench.attempt.last() else return
 
-  <p class="caption" role="status">
-    <b>"{workbench.jump.label} from frame {workbench.takeoff}:"</b>
-    " the hero {report.ending(workbench.level, last)}"
-  </p>
+  <b>"{workbench.jump.label} from frame {workbench.takeoff}:"</b>
+  " the hero {report.ending(workbench.level, last)}"
 }
 
 view Notes() {

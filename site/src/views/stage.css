@@ -8,7 +8,3 @@ text { fill: #d9d5f5; font-size: 12px }
 .target { stroke: #ffffff55; stroke-dasharray: 2 5 }
 .ruler { stroke: #ffffff55 }
 .window { stroke: var(--good); stroke-width: 2.5 }
-
-.ideal { stroke: white; stroke-width: 1.2; opacity: 0.8 }
-.steps { stroke: var(--jump); stroke-linecap: round }
-.faint { opacity: 0.65 }

@@ -1,16 +1,11 @@
 // The picture of the gap, with the ideal arcs laid over the stepped positions.
-import ../replay
-import ../rules/ideal { Ideal }
-import ../rules/run { Run }
+import ../game
 import ../rules/takeoffs { Attempt }
 import ../rules/wording
-import ../workbench { Jump }
-import ./camera { Bounds, Camera, Point, sample }
+import ../workbench { tiles }
+import ./camera { Bounds, Camera }
+import ./runs { ChosenRun, PlayedRun }
 import ./scenery
-
-fn tiles(ticks: Int) -> F64 { workbench.physics.tiles(ticks) }
-
-fn point_of(run: Run) -> Point { Point { x: tiles(run.front), y: tiles(run.body.height) } }
 
 live near_edge = tiles(workbench.level.course.near_edge)
 live far_edge = tiles(workbench.level.course.far_edge)
@@ -45,11 +40,7 @@ pub view Stage() {
   >
     <Terrain camera={@camera}/>
     <Measures camera={@camera}/>
-    // The chosen kind of jump is drawn last, since the two begin with the same frames.
-    for kind in Jump.all.sorted_by(it => it == workbench.jump) {
-      <Flight camera={@camera} kind={kind}/>
-    }
-    <Heroes camera={@camera}/>
+    if game.is_on { <PlayedRun camera={@camera}/> } else { <ChosenRun camera={@camera}/> }
   </svg>
 }
 
@@ -80,57 +71,4 @@ view Measures(camera: Camera) {
     {wording.tiles(@far_edge - @near_edge)}
   </text>
   <path class="window" d={fronts.map(x => "M{camera.x(x)} {camera.y(0.0)}v9").join("")}/>
-}
-
-view Heroes(camera: Camera) {
-  shown = workbench.attempt.get(replay.frame) else return
-
-  if workbench.attempt.get(workbench.takeoff) is some(start) {
-    <scenery.Ghost
-      camera={camera}
-      front={tiles(start.front)}
-      feet={tiles(start.body.height)}
-      width={@hero_width}
-    />
-  }
-  <scenery.Hero
-    camera={camera}
-    front={tiles(shown.front)}
-    feet={tiles(workbench.level.resting_height(shown))}
-    width={@hero_width}
-    is_hurt={shown.outcome is some(:hit_side | :clipped_corner | :fell)}
-  />
-}
-
-// One kind of jump from the chosen takeoff. The marks follow the hero's front foot.
-view Flight(camera: Camera, kind: Jump) {
-  live attempt = Attempt { takeoff: workbench.takeoff, press: workbench.press(kind) }
-  live points = takeoffs.trace_attempt(workbench.level, @attempt)[@attempt.takeoff..].map(point_of)
-  live is_whole = replay.frame == replay.last_frame
-  live so_far = if @is_whole {
-    @points.size
-  } else {
-    (replay.frame - @attempt.takeoff + 1).clamp(0, @points.size)
-  }
-
-  live spacing = tiles(workbench.level.stride) * camera.scale()
-
-  <g class="flight {kind.name}" class.faint={kind != workbench.jump}>
-    <path class="ideal" d={camera.line(ideal_curve(kind, @points))}/>
-    <path
-      class="steps"
-      d={camera.dots(@points[..@so_far])}
-      stroke-width={(@spacing * 0.75).clamp(2.5, 7.0)}
-    />
-  </g>
-}
-
-// The ideal jump from the same takeoff, for as long as the stepped one lasts.
-fn ideal_curve(kind: Jump, stepped: [Point]) -> List<Point> {
-  start = stepped.first() else return []
-  ideal = Ideal(workbench.design)
-  sample(workbench.physics.seconds(stepped.size - 1), time => Point {
-    x: start.x + workbench.design.number(:run_speed) * time,
-    y: start.y + ideal.height_at(workbench.press(kind), time),
-  })
 }

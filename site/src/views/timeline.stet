@@ -1,4 +1,5 @@
 // A strip for each kind of jump, with a cell for every takeoff frame in the color of its outcome.
+import ../game
 import ../rules/course { Outcome }
 import ../rules/report
 import ../rules/wording
@@ -6,6 +7,23 @@ import ../workbench { Jump }
 
 // With more frames than this, the lines between the cells would hide their colors.
 const most_ruled_cells = 160
+
+// In the game, the mark runs along with the hero until the player presses.
+live marked_frame = if game.is_on {
+  game.turn.pressed_on else game.turn.run.frame
+} else {
+  workbench.takeoff
+}
+
+fn choose_jump(kind: Jump) {
+  game.leave()
+  workbench.choose_jump(kind)
+}
+
+fn choose_takeoff(kind: Jump, frame: Int) {
+  game.leave()
+  workbench.choose_takeoff(kind, frame)
+}
 
 pub view Timeline() {
   live seen = Outcome.all.filter(it => Jump.all.any(kind => workbench.outcomes(kind).has(it)))
@@ -29,7 +47,7 @@ view Strip(kind: Jump) {
   live outcome = @outcomes.get(workbench.takeoff) else Outcome.fell
 
   <div class="strip {kind.name}" class.shown={@is_shown}>
-    <button class="small" aria-pressed={@is_shown} on.click={workbench.choose_jump(kind)}>
+    <button class="small" aria-pressed={@is_shown} on.click={choose_jump(kind)}>
       {kind.label}
     </button>
     <div class="cells" class.ruled={@outcomes.size <= most_ruled_cells}>
@@ -39,7 +57,9 @@ view Strip(kind: Jump) {
           style.flex-grow={stretch.last - stretch.first + 1}
         ></span>
       }
-      if @is_shown { <i class="cursor" style.--frame={workbench.takeoff}></i> }
+      if @is_shown and @marked_frame <= workbench.last_takeoff {
+        <i class="cursor" style.--frame={@marked_frame}></i>
+      }
       <input
         type="range"
         aria-label="{kind.label} takeoff frame"
@@ -47,8 +67,8 @@ view Strip(kind: Jump) {
         min="0"
         max={workbench.last_takeoff}
         value={workbench.takeoff}
-        on.pointerdown={workbench.choose_takeoff(kind, workbench.takeoff)}
-        on.input={workbench.choose_takeoff(kind, value)}
+        on.pointerdown={choose_takeoff(kind, workbench.takeoff)}
+        on.input={choose_takeoff(kind, value)}
       />
     </div>
     <WindowSize kind={kind}/>

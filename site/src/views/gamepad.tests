@@ -1,0 +1,81 @@
+import test_tabs { BrowserTab, css, wait }
+import ../steps { enter, hero_position, open_small_design, text_of }
+
+with test_tabs
+
+// Waits through the countdown, and until the game is partway between this frame and the next.
+fn wait_for_frame(frame: Int) { wait(835ms + 50ms * frame) }
+
+fn start_game() -> BrowserTab {
+  tab = open_small_design()
+  tab.click("Try it yourself")
+  tab
+}
+
+test "a held jump lands on just the frames that the window counts" {
+  frame = each(3..=8)
+  tab = start_game()
+  wait_for_frame(frame)
+  tab.key_down("space")
+  wait(1s)
+  expect text_of(tab, ".caption b") == "You pressed on frame {frame}:"
+  expect text_of(tab, ".score b") == if 5 <= frame <= 7 { "Landed 1 of 1" } else { "Landed 0 of 1" }
+}
+
+test "a miss says how far off it was, and the next press starts another turn" {
+  tab = start_game()
+  wait_for_frame(3)
+  tab.key_down("space")
+  wait(1s)
+  expect text_of(tab, ".caption").ends_with("That's 2 frames early for a held jump.")
+  tab.key_repeat("space")
+  expect not tab.is_visible("Get ready…")
+  tab.key_up("space")
+
+  tab.press("space")
+  expect tab.is_visible("Get ready…") and hero_position(tab) == (-3.0, 0.0)
+  wait_for_frame(8)
+  tab.press("space")
+  wait(1s)
+  expect text_of(tab, ".caption").ends_with("That's 1 frame late for a held jump.")
+
+  tab.press("space")
+  wait(3s)
+  expect text_of(tab, ".caption b") == "You didn't jump:"
+    and text_of(tab, ".score b") == "Landed 0 of 3"
+}
+
+test "a quick click is a tap, and so is a hold that loses the focus" {
+  tab = start_game()
+  wait_for_frame(6)
+  if each(false, true) {
+    tab.click("Jump")
+  } else {
+    tab.key_down("space")
+    tab.focus("Slow motion")
+  }
+
+  wait(1s)
+  expect text_of(tab, ".caption").ends_with("The timing was right, so hold the button for longer.")
+}
+
+test "a press during the countdown doesn't jump" {
+  tab = start_game()
+  tab.key_down("space")
+  wait(3s)
+  expect text_of(tab, ".caption b") == "You didn't jump:"
+}
+
+test "Escape, a change to the level or a choice of takeoff leaves the game" {
+  tab = start_game()
+  wait_for_frame(2)
+  match each(0..3) {
+    0 => tab.press("escape")
+    1 => enter(tab, "Frame rate", "60")
+    else => tab.type("Held takeoff frame", "1")
+  }
+
+  wait(3s)
+  expect tab.is_visible("Try it yourself") and tab.count(css(".pad")) == 0
+  expect text_of(tab, ".caption").starts_with("Held from frame")
+}

@@ -3,5 +3,9 @@
 .caption, .note { font-size: 0.87rem }
 .note { padding-left: 0.6rem; border-left: 3px solid var(--tapped) }
 
-.screen { position: relative }
-.screen .legend { position: absolute; top: 0.4rem; right: 0.7rem; pointer-events: none }
+.screen { position: relative; display: grid; gap: 0.4rem }
+.picture { position: relative; overflow: clip; overflow-clip-margin: 4px }
+
+@media (width >= 50rem) {
+  .legend { position: absolute; top: 0.3rem; right: 0.7rem; pointer-events: none }
+}

@@ -12,8 +12,11 @@ pub view GapCard() {
   <section class="card gap">
     <header><Verdict/><div class="row"><SlowSwitch/><gamepad.PlayButton/></div></header>
     <div class="screen">
-      <Stage/>
-      if game.is_on { <gamepad.Pad/> } else { <Legend/> }
+      <div class="picture">
+        <Stage/>
+        if game.is_on { <gamepad.Pad/> }
+      </div>
+      if not game.is_on { <Legend/> }
     </div>
     if game.is_on { <gamepad.Score/> } else { <Transport/> }
     <p class="caption" role="status">

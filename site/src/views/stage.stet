@@ -2,8 +2,10 @@
 import ../game
 import ../rules/takeoffs { Attempt }
 import ../rules/wording
+import ../viewport
 import ../workbench { tiles }
 import ./camera { Bounds, Camera }
+import ./grip
 import ./runs { ChosenRun, PlayedRun }
 import ./scenery
 
@@ -30,7 +32,14 @@ live scene = {
 }
 
 pub view Stage() {
-  live camera = Camera.fit(840.0, 340.0, @scene)
+  live fitted = if viewport.is_narrow {
+    Camera.fit(400.0, 230.0, @scene)
+  } else {
+    Camera.fit(840.0, 330.0, @scene)
+  }
+
+  // The camera holds still during a drag, so that the ledge stays under the pointer.
+  live camera = grip.drag?.camera else @fitted
 
   <svg
     class="stage {workbench.jump.name}"
@@ -42,6 +51,7 @@ pub view Stage() {
     <Measures camera={@camera}/>
     if game.is_on { <PlayedRun camera={@camera}/> } else { <ChosenRun camera={@camera}/> }
   </svg>
+  if not game.is_on { <grip.Grip camera={@camera}/> }
 }
 
 view Terrain(camera: Camera) {

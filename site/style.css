@@ -24,18 +24,6 @@
   padding: 0 1.25rem 3rem;
 }
 
-.masthead {
-  display: flex;
-  flex-wrap: wrap;
-  align-items: center;
-  gap: 0.5rem 1rem;
-  padding: 0.9rem 0;
-
-  hgroup { flex: 1 1 16rem }
-  h1 { font-size: 1.45rem; font-weight: 800; letter-spacing: -0.02em }
-  p { margin: 0; font-size: 0.87rem }
-}
-
 main {
   display: grid;
   grid-template: "controls results" auto "controls details" 1fr / 22rem minmax(0, 1fr);

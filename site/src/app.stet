@@ -1,18 +1,16 @@
+import widgets/toasts
 import ./views/constants { ConstantsCard }
 import ./views/controls { Controls }
 import ./views/gap { GapCard }
+import ./views/masthead { Masthead }
 
 view Page() {
   <div class="page dark">
-    <header class="masthead">
-      <hgroup>
-        <h1>"Tune the Jump"</h1>
-        <p>"Say how the jump should feel. Get the constants, checked frame by frame."</p>
-      </hgroup>
-    </header>
+    <Masthead/>
     <main>
       <div class="results"><ConstantsCard/><GapCard/></div>
       <Controls/>
     </main>
+    <toasts.ToastList/>
   </div>
 }

@@ -1,7 +1,9 @@
 // The design that's being edited, the attempt that's being looked at, and all that follows from
 // them.
+import router
 import ./rules/course { Outcome }
 import ./rules/design { Design, Setting }
+import ./rules/link
 import ./rules/motion { Order, Press }
 import ./rules/run { Level }
 import ./rules/takeoffs { Attempt }
@@ -12,7 +14,7 @@ pub table Jump | label: Str {
   tapped       | "Tapped"
 }
 
-pub var design = Design()
+pub var design = linked_design()
 pub var jump = Jump.held
 var chosen_takeoff: Int? = none
 
@@ -65,3 +67,21 @@ pub fn set_order(order: Order) { @design.set_order(order) }
 pub fn set_corrected(is_on: Bool) { @design.set_corrected(is_on) }
 
 pub fn set_full_footing(is_on: Bool) { @design.set_full_footing(is_on) }
+
+pub fn load(another: Design) {
+  @design = another
+  @chosen_takeoff = none
+}
+
+fn linked_design() -> Design { link.read(router.query("jump") else "") }
+
+pub fn update_address() { router.replace("?jump={link.write(@design)}") }
+
+// The address is the only place where a design is kept. Browsers limit how often it may change, so
+// this waits for a slider to come to rest.
+task keep_address {
+  restart on @design
+
+  await sleep(250ms)
+  if @design != linked_design() { update_address() }
+}

@@ -14,9 +14,10 @@
   --tapped: #5ad7f0;
   --good: #5fdc8b;
   --bad: #ff6b7a;
+  --textbook: #9a7be0;
 }
 
-:root, .dark { --background: var(--night) }
+:root, .dark { --background: var(--night); --card: var(--panel); --border: var(--line) }
 
 .page {
   max-width: 92rem;
@@ -59,8 +60,10 @@ main {
   }
 
   h2 { font-size: 1.05rem }
-  p { margin: 0 }
+  p { margin: 0; font-size: 0.87rem }
 }
+
+.note { padding-left: 0.6rem; border-left: 3px solid var(--tapped) }
 
 .legend {
   display: flex;

@@ -1,4 +1,5 @@
 import widgets/toasts
+import ./views/comparison { ComparisonCard }
 import ./views/constants { ConstantsCard }
 import ./views/controls { Controls }
 import ./views/gap { GapCard }
@@ -10,6 +11,7 @@ view Page() {
     <main>
       <div class="results"><ConstantsCard/><GapCard/></div>
       <Controls/>
+      <div class="details"><ComparisonCard/></div>
     </main>
     <toasts.ToastList/>
   </div>

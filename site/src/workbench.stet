@@ -18,7 +18,9 @@ pub var design = linked_design()
 pub var jump = Jump.held
 var chosen_takeoff: Int? = none
 
-pub live physics = tuning.physics_for(@design)
+pub live textbook = tuning.textbook(@design)
+pub live corrected = tuning.corrected(@design)
+pub live physics = if @design.is_corrected { @corrected } else { @textbook }
 pub live held_arc = @physics.arc(:held)
 pub live level = Level(@design, @physics)
 

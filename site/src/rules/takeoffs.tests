@@ -86,7 +86,8 @@ fn model_clears(level: Level, takeoff: Int, press: Press) -> Bool {
 }
 
 fn expect_model_agrees(design: Design) {
-  level = Level(design, tuning.physics_for(design))
+  physics = if design.is_corrected { tuning.corrected(design) } else { tuning.textbook(design) }
+  level = Level(design, physics)
   frames_on_ledge = (level.course.near_edge + level.course.hero_width).ceil_div(level.stride)
   for press in [Press.held, design.tap()] {
     var expected = List<Int>()

@@ -7,11 +7,6 @@ import ./motion { Constant, Physics, Press }
 // exactly could go either way in a real game, whose floats are rounded.
 const margin = 1
 
-// The constants that the design has chosen.
-pub fn physics_for(design: Design) -> Physics {
-  if design.is_corrected { corrected(design) } else { textbook(design) }
-}
-
 pub fn textbook(design: Design) -> Physics {
   Physics {
     constants: Ideal(design).constants(),

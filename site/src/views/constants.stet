@@ -20,6 +20,7 @@ pub view ConstantsCard() {
       <Figure name="Gravity once let go" value={@constants.release_gravity} unit="tiles/s²"/>
     </dl>
     <Accuracy/>
+    <TapLimit/>
   </section>
 }
 
@@ -58,4 +59,17 @@ view Accuracy() {
       <button class="link" on.click={workbench.set_corrected(true)}>"Correct it"</button>
     }
   </p>
+}
+
+// A tap can be too long, or a frame too slow, for the hero to stop as low as was asked.
+view TapLimit() {
+  (design, physics) = (workbench.design, workbench.corrected)
+  lowest = physics.tiles(physics.arc(design.tap()).peak())
+  wanted = design.number(:height) * design.number(:tap_height) / 100.0
+
+  if lowest > wanted + 0.01 {
+    <p class="note tap-limit">
+      "A tap of {wording.frames(design.tap_frames())} can't stop as low as {wording.tiles(wanted)}. Even corrected, it goes {wording.tiles(lowest)} high. Try a shorter or a higher tap."
+    </p>
+  }
 }

@@ -1,7 +1,6 @@
 .yes { color: var(--good) }
 .no { color: var(--bad) }
-.caption, .note { font-size: 0.87rem }
-.note { padding-left: 0.6rem; border-left: 3px solid var(--tapped) }
+.caption { font-size: 0.87rem }
 
 .screen { position: relative; display: grid; gap: 0.4rem }
 .picture { position: relative; overflow: clip; overflow-clip-margin: 4px }

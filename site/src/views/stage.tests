@@ -16,7 +16,7 @@ test "the ideal arcs peak at the heights that were asked for" {
   held = stage_points(tab, ".flight.held .ideal", "d")
   expect held.first() == (0.0, 0.0) and held.has((2.0, 2.0)) and held.last() == (3.0, 1.5)
   expect stage_points(tab, ".flight.tapped .ideal", "d").map(point => point.1).max() == 1.5
-  expect stage_points(tab, ".target", "d")[0].1 == 2.0
+  expect stage_points(tab, ".stage .target", "d")[0].1 == 2.0
   expect text_of(tab, ".stage text") == "Asked for: 2 tiles | 1.75 tiles"
 }
 

@@ -6,7 +6,7 @@ import ../workbench
 
 pub view Transport() {
   run = workbench.attempt.get(replay.frame) else return
-  height = wording.fixed(workbench.physics.tiles(run.body.height), 2)
+  height = wording.fixed(workbench.tiles(workbench.level.resting_height(run)), 2)
 
   <div class="transport">
     <button class="small" on.click={replay.toggle()}>

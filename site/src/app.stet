@@ -1,4 +1,5 @@
 import widgets/toasts
+import ./views/code { CodeCard }
 import ./views/comparison { ComparisonCard }
 import ./views/constants { ConstantsCard }
 import ./views/controls { Controls }
@@ -11,7 +12,7 @@ view Page() {
     <main>
       <div class="results"><ConstantsCard/><GapCard/></div>
       <Controls/>
-      <div class="details"><ComparisonCard/></div>
+      <div class="details"><ComparisonCard/><CodeCard/></div>
     </main>
     <toasts.ToastList/>
   </div>

@@ -1,0 +1,108 @@
+// Code to paste into a game, with the same constants and the same update order as the page steps.
+import ./design { Design }
+import ./motion { Order, Physics }
+import ./wording
+
+pub table Language | label: Str   | file: Str | comment: Str | indent: Str | line_end: Str {
+  javascript       | "JavaScript" | "jump.js" | "//"         | "  "        | ";"
+  python           | "Python"     | "jump.py" | "#"          | "    "      | ""
+  gdscript         | "GDScript"   | "jump.gd" | "#"          | "\t"        | ""
+  csharp           | "C#"         | "Jump.cs" | "//"         | "    "      | ";"
+}
+
+pub data Target { language: Language, is_y_down: Bool }
+
+pub fn write(design: Design, physics: Physics, target: Target) -> Text {
+  lines = heading(design, target) + declarations(design, physics, target.language) + [""]
+  (lines + step_function(design, physics.order, target)).join("\n")
+}
+
+fn heading(design: Design, target: Target) -> List<Text> {
+  kind = if design.is_corrected { "Corrected" } else { "Uncorrected textbook" }
+  unit = if design.tile_size == 1 { "tiles" } else { "pixels, {design.tile_size} to a tile" }
+  direction = if target.is_y_down { "down" } else { "up" }
+  [
+    "{target.language.comment} {kind} constants for a fixed {design.frame_rate} steps a second.",
+    "{target.language.comment} Lengths are in {unit}, and y points {direction}.",
+  ]
+}
+
+fn declarations(design: Design, physics: Physics, language: Language) -> List<Text> {
+  constants = physics.constants
+  lengths = [
+    ("RUN_SPEED", design.run_speed * 10),
+    ("LAUNCH_SPEED", constants.launch_speed),
+    ("RISE_GRAVITY", constants.rise_gravity),
+    ("FALL_GRAVITY", constants.fall_gravity),
+    ("RELEASE_GRAVITY", constants.release_gravity),
+  ]
+
+  [declare(language, "DT", "1.0 / {physics.frame_rate}.0")] + lengths.map(
+    ((name, value)) => declare(language, name, wording.thousandths(value * design.tile_size))
+  )
+}
+
+fn declare(language: Language, name: Str, value: Str) -> Text {
+  match language {
+    :javascript => "const {name} = {value};"
+    :python => "{name} = {value}"
+    :gdscript => "const {name} = {value}"
+    :csharp => "const double {name} = {value};"
+  }
+}
+
+fn step_function(design: Design, order: Order, target: Target) -> List<Text> {
+  language = target.language
+  statements = choose_gravity(target) + moves(order, target.is_y_down)
+  var body = statements.map(statement => "{statement}{language.line_end}")
+  body.push("{language.comment} Resolve collisions here, and set hero.vy to 0 on the ground.")
+
+  var lines: List<Text> = [
+    "{language.comment} Call this once a step. `jumps` is true on the step that a jump begins.",
+  ]
+  if design.coyote > 0 {
+    lines.push(
+      "{language.comment} Allow one for {wording.frames(design.coyote)} after the hero runs off a ledge."
+    )
+  }
+
+  lines.push(signature(language))
+  for line in body { lines.push("{language.indent}{line}") }
+  if language is :javascript | :csharp { lines.push("}") }
+  lines
+}
+
+table signature(language: Language) -> Str {
+  :javascript => `function step(hero, jumps, held) {`
+  :python     => "def step(hero, jumps, held):"
+  :gdscript   => "func step(hero, jumps, held):"
+  :csharp     => `void Step(Hero hero, bool jumps, bool held) {`
+}
+
+fn choose_gravity(target: Target) -> List<Text> {
+  launch = if target.is_y_down { "hero.vy = -LAUNCH_SPEED" } else { "hero.vy = LAUNCH_SPEED" }
+  is_rising = if target.is_y_down { "hero.vy < 0" } else { "hero.vy > 0" }
+  match target.language {
+    :javascript | :csharp => [
+      "if (jumps) {launch}",
+      "{if target.language == :csharp { "double" } else { "let" }} gravity = FALL_GRAVITY",
+      "if ({is_rising}) gravity = held ? RISE_GRAVITY : RELEASE_GRAVITY",
+    ]
+    :python | :gdscript => [
+      "if jumps: {launch}",
+      "{if target.language == :gdscript { "var " } else { "" }}gravity = FALL_GRAVITY",
+      "if {is_rising}: gravity = RISE_GRAVITY if held else RELEASE_GRAVITY",
+    ]
+  }
+}
+
+fn moves(order: Order, is_y_down: Bool) -> List<Text> {
+  down = if is_y_down { "+" } else { "-" }
+  (run, pull, move) =
+    ("hero.x += RUN_SPEED * DT", "hero.vy {down}= gravity * DT", "hero.y += hero.vy * DT")
+  match order {
+    :velocity_first => [run, pull, move]
+    :position_first => [run, move, pull]
+    :averaged => [run, "hero.y += (hero.vy {down} gravity * DT / 2) * DT", pull]
+  }
+}

@@ -1,0 +1,46 @@
+import test_tabs { BrowserTab, role }
+import ../steps { enter, open_small_design }
+
+with test_tabs
+
+fn copy_code(tab: BrowserTab) -> Text {
+  tab.click("Copy code")
+  tab.copied() else ""
+}
+
+test "the copied code has the constants in pixels, and the chosen update order" {
+  tab = open_small_design()
+  expect copy_code(tab) == """
+    // Uncorrected textbook constants for a fixed 20 steps a second.
+    // Lengths are in pixels, 16 to a tile, and y points down.
+    const DT = 1.0 / 20.0;
+    const RUN_SPEED = 160.000;
+    const LAUNCH_SPEED = 320.000;
+    const RISE_GRAVITY = 1600.000;
+    const FALL_GRAVITY = 1600.000;
+    const RELEASE_GRAVITY = 2880.000;
+
+    // Call this once a step. `jumps` is true on the step that a jump begins.
+    function step(hero, jumps, held) \{
+      if (jumps) hero.vy = -LAUNCH_SPEED;
+      let gravity = FALL_GRAVITY;
+      if (hero.vy < 0) gravity = held ? RISE_GRAVITY : RELEASE_GRAVITY;
+      hero.x += RUN_SPEED * DT;
+      hero.vy += gravity * DT;
+      hero.y += hero.vy * DT;
+      // Resolve collisions here, and set hero.vy to 0 on the ground.
+    }
+    """
+}
+
+test "the code follows the language, the units, the axis and the correction" {
+  tab = open_small_design()
+  tab.click("C#")
+  tab.click("y points down")
+  tab.click(role(:button, "Corrected"))
+  enter(tab, "Tile size", "1")
+  code = copy_code(tab)
+  expect code.starts_with("// Corrected constants") and code.contains("in tiles, and y points up.")
+  expect code.contains("const double LAUNCH_SPEED = 22.505;")
+    and code.contains("hero.vy -= gravity * DT;")
+}

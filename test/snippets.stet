@@ -1,0 +1,78 @@
+// Runs the code that the page offers in real JavaScript and Python, with their rounded floats, and
+// checks that the hero is where the page says on every frame.
+import exec
+import /site/src/rules/design { Design }
+import /site/src/rules/motion { Order, Press }
+import /site/src/rules/presets { Preset }
+import /site/src/rules/snippet { Language, Target }
+import /site/src/rules/tuning
+
+// Prints the hero's y after each frame, and then its x.
+fn command(language: Language, code: Str, frames: Int, held_frames: Int) -> List<Text> {
+  if language == :javascript {
+    [
+      "node",
+      "-e",
+      """
+        {code}
+        const hero = \{ x: 0, y: 0, vy: 0 };
+        for (let i = 0; i < {frames}; i++) \{
+          step(hero, i == 0, i < {held_frames});
+          console.log(String(hero.y));
+        }
+        console.log(String(hero.x));
+        """,
+    ]
+  } else {
+    [
+      "python3",
+      "-c",
+      """
+        {code}
+        import types
+        hero = types.SimpleNamespace(x=0, y=0, vy=0)
+        for i in range({frames}):
+            step(hero, i == 0, i < {held_frames})
+            print(hero.y)
+        print(hero.x)
+        """,
+    ]
+  }
+}
+
+fn agrees(design: Design, target: Target, press: Press) -> Bool {
+  physics = tuning.corrected(design)
+  arc = physics.arc(press)
+  pixels = design.number(:tile_size)
+  var expected = arc.heights[1..].map(
+    height => physics.tiles(height) * if target.is_y_down { -pixels } else { pixels }
+  )
+  expected.push(physics.seconds(arc.air_frames()) * design.number(:run_speed) * pixels)
+
+  held_frames = if press is :tapped(frames) { frames } else { arc.air_frames() }
+  words =
+    command(target.language, snippet.write(design, physics, target), arc.air_frames(), held_frames)
+  printed =
+    exec.output(exec.any_command(words), timeout: 60s).lines().filter_map(line => line.to_float())
+  printed.size == expected.size
+    and printed.size.all_below(i => printed[i].is_near(expected[i], 1e-6))
+}
+
+fn main() -> u8 {
+  var failures = 0
+  for preset in Preset.all {
+    for order in Order.all {
+      var design = preset.applied_to(Design())
+      design.set_order(order)
+      for language in [Language.javascript, Language.python] {
+        for (is_y_down, press) in [(true, Press.held), (false, design.tap())] {
+          if agrees(design, Target { language, is_y_down }, press) { continue }
+          Log.line("{language.name} differs for {preset.name}, {order.name}, y down: {is_y_down}")
+          failures += 1
+        }
+      }
+    }
+  }
+
+  if failures == 0 { 0 } else { 1 }
+}

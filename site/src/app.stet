@@ -3,6 +3,7 @@ import ./views/code { CodeCard }
 import ./views/comparison { ComparisonCard }
 import ./views/constants { ConstantsCard }
 import ./views/controls { Controls }
+import ./views/frames { FramesCard }
 import ./views/gap { GapCard }
 import ./views/masthead { Masthead }
 
@@ -12,7 +13,7 @@ view Page() {
     <main>
       <div class="results"><ConstantsCard/><GapCard/></div>
       <Controls/>
-      <div class="details"><ComparisonCard/><CodeCard/></div>
+      <div class="details"><ComparisonCard/><CodeCard/><FramesCard/></div>
     </main>
     <toasts.ToastList/>
   </div>

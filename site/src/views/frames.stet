@@ -1,0 +1,62 @@
+// The chosen attempt as numbers, to compare with what a game logs.
+import fields
+import extra/data_table
+import ../rules/ideal { Ideal }
+import ../rules/report
+import ../rules/run { Run }
+import ../rules/wording
+import ../workbench { tiles }
+
+data Line { frame: Int, front: Text, height: Text, ideal: Text, speed: Text, event: Text }
+Line is fields.Fields
+
+fn line_for(run: Run, takeoff: Run, ideal: Ideal) -> Line {
+  time = workbench.physics.seconds(run.frame - takeoff.frame)
+  ideal_height = tiles(takeoff.body.height) + ideal.height_at(workbench.press(workbench.jump), time)
+  Line {
+    frame: run.frame,
+    front: wording.fixed(tiles(run.front - workbench.level.course.near_edge), 3),
+    height: wording.fixed(tiles(run.body.height), 3),
+    ideal: wording.fixed(ideal_height, 3),
+    speed: wording.fixed(tiles(run.body.speed * workbench.design.frame_rate), 3),
+    event: event_on(run),
+  }
+}
+
+fn event_on(run: Run) -> Str {
+  if run.outcome is some(outcome) { return report.outcome_label(outcome) }
+  since_takeoff = run.frame - workbench.takeoff
+  if since_takeoff == 0 { return "Pressed" }
+  if workbench.press(workbench.jump) == :tapped(since_takeoff) { "Let go" } else { "" }
+}
+
+fn lines() -> List<Line> {
+  takeoff = workbench.attempt.get(workbench.takeoff) else return []
+  ideal = Ideal(workbench.design)
+  workbench.attempt[takeoff.frame..].map(run => line_for(run, takeoff, ideal))
+}
+
+pub view FramesCard() {
+  live columns = [
+    data_table.column("frame", "Frame", sortable: false, numeric: true),
+    data_table.column("front", "Front", sortable: false, numeric: true),
+    data_table.column("height", "Height", sortable: false, numeric: true),
+    data_table.column("ideal", "Ideal height", sortable: false, numeric: true),
+    data_table.column("speed", "Upward speed", sortable: false, numeric: true),
+    data_table.column("event", "Event", sortable: false),
+  ]
+  live table = data_table.table(lines(), line => "{line.frame}", @columns, is_paged: false)
+
+  <section class="card frames">
+    <h2>"Frame by frame"</h2>
+    <p class="muted">
+      "The {workbench.jump.name} jump from frame {workbench.takeoff}, to compare with what your game logs. Positions are in tiles from the near ledge's corner, before any collision moves the hero, and speed is in tiles a second."
+    </p>
+    <data_table.Table
+      table={@table}
+      label="Every frame of the jump"
+      cards={false}
+      style.max-height="19rem"
+    />
+  </section>
+}

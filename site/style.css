@@ -9,6 +9,7 @@
 
   --night: #12111f;
   --panel: #1b1a2d;
+  --raised: #292743;
   --line: #33314f;
   --held: #ffb938;
   --tapped: #5ad7f0;
@@ -17,7 +18,16 @@
   --textbook: #9a7be0;
 }
 
-:root, .dark { --background: var(--night); --card: var(--panel); --border: var(--line) }
+:root, .dark {
+  --background: var(--night);
+  --card: var(--panel);
+  --popover: var(--raised);
+  --muted: var(--raised);
+  --secondary: var(--raised);
+  --accent: var(--raised);
+  --border: var(--line);
+  --muted-foreground: #aaa7c6;
+}
 
 .page {
   max-width: 92rem;
@@ -38,6 +48,7 @@ main {
   gap: 0.9rem;
 }
 
+.bench { display: contents }
 .results { grid-area: results }
 .details { grid-area: details }
 
@@ -59,7 +70,7 @@ main {
     margin: 0;
   }
 
-  h2 { font-size: 1.05rem }
+  h2 { margin: 0; font-size: 1.05rem }
   p { margin: 0; font-size: 0.87rem }
 }
 
@@ -86,4 +97,13 @@ main {
 @media (width < 62rem) {
   .page { padding-inline: 0.6rem }
   main { grid-template: "results" "controls" "details" / minmax(0, 1fr) }
+}
+
+/* On a phone the fields come after the picture, so the picture stays in view while they scroll. */
+@media (width < 620px) and (height >= 600px) {
+  main { grid-template: "bench" "details" / minmax(0, 1fr) }
+  .bench { grid-area: bench; display: flex; flex-direction: column; gap: 0.7rem }
+  .results, .card.gap { display: contents }
+  .bench .picture { position: sticky; top: 0; z-index: 1 }
+  html { scroll-padding-top: 60vw }
 }

@@ -11,8 +11,10 @@ view Page() {
   <div class="page dark">
     <Masthead/>
     <main>
-      <div class="results"><ConstantsCard/><GapCard/></div>
-      <Controls/>
+      <div class="bench">
+        <div class="results"><ConstantsCard/><GapCard/></div>
+        <Controls/>
+      </div>
       <div class="details"><ComparisonCard/><CodeCard/><FramesCard/></div>
     </main>
     <toasts.ToastList/>

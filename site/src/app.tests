@@ -1,5 +1,5 @@
-import test_tabs { BrowserTab, css, open_tab, role }
-import ./steps { enter }
+import test_tabs { BrowserTab, css, open_tab, wait }
+import ./steps { enter, open_small_design }
 
 with test_tabs
 
@@ -43,4 +43,40 @@ test "an entry that can't be used is explained, and changes nothing" {
   expect constants(tab) == before and tab.value("Jump height") == "3"
   tab.type("Jump height slider", "400")
   expect tab.count(css(".field [role=alert]")) == 0
+}
+
+test "typing a design into the fields gives the same page as its link" {
+  tab = open_tab("/")
+  fields = [
+    ("Frame rate", "20"), ("Jump height", "2"), ("Time in air", "0.4"), ("Faster fall", "1"),
+    ("Tap lasts", "50"), ("Tap height", "75"), ("Run speed", "10"), ("Hero width", "1"),
+    ("Run-up", "3"), ("Gap width", "1.75"), ("Ledge height", "1"),
+  ]
+  for (label, text) in fields { enter(tab, label, text) }
+  expect tab.texts(css("main")) == open_small_design().texts(css("main"))
+}
+
+test "on a phone nothing sticks out, and the picture stays in view while the fields are used" {
+  tab = open_tab("/")
+  tab.resize(360, 740)
+  wait(1s)
+  expect not tab.overflows_horizontally(css("html"))
+  tab.click("Averaged")
+  expect tab.bounding_box(css(".picture")).y == 0.0
+}
+
+test "the page survives random use" {
+  set_time_limit(120s)
+  open_small_design().run_random_steps(120)
+}
+
+test "a number takes effect as it's typed, and a half-typed one is left in its field" {
+  tab = open_tab("/")
+  tab.type("Jump height", "1.")
+  expect tab.value("Jump height") == "1." and tab.value("Jump height slider") == "100"
+  tab.type("Jump height", "1.x")
+  expect tab.value("Jump height slider") == "300"
+  tab.click("Python")
+  expect tab.value("Jump height") == "3" and tab.is_visible("jump.py")
+  expect tab.is_visible("Enter a number from 0.5 to 10.")
 }

@@ -17,14 +17,8 @@ pub fn text_of(tab: BrowserTab, selector: Str) -> Text { tab.texts(css(selector)
 // The hero is a tile wide and runs half a tile a frame, so it can jump on frames 0 to 7. The near
 // edge is at 3, and its front passes the far edge, at 4.75, between frames 9 and 10.
 pub fn open_small_design() -> BrowserTab {
-  tab = open_tab("/")
-  fields = [
-    ("Frame rate", "20"), ("Jump height", "2"), ("Time in air", "0.4"), ("Faster fall", "1"),
-    ("Tap lasts", "50"), ("Tap height", "75"), ("Run speed", "10"), ("Hero width", "1"),
-    ("Run-up", "3"), ("Gap width", "1.75"), ("Ledge height", "1"),
-  ]
-  for (label, text) in fields { enter(tab, label, text) }
-  tab
+  jump = "frame_rate~20~height~2~duration~0.4~fall~1~tap_time~50~tap_height~75"
+  open_tab("/?jump={jump}~run_speed~10~width~1~run_up~3~gap~1.75~ledge~1")
 }
 
 // Every number in an attribute, such as a path or a transform.

@@ -3,7 +3,7 @@ import extra/code_view
 import widgets/tabs
 import ../rules/snippet { Language, Target }
 import ../workbench
-import ./controls { Field }
+import ./field { Field }
 
 pub view CodeCard() {
   var language = Language.javascript
@@ -21,6 +21,14 @@ pub view CodeCard() {
         <label><input type="checkbox" checked={edit @is_y_down}/>"y points down"</label>
       </div>
     </header>
+    if not workbench.design.is_corrected {
+      <p class="note">
+        "This code has the textbook constants. "
+        <button class="link" on.click={workbench.set_corrected(true)}>
+          "Use the corrected ones"
+        </button>
+      </p>
+    }
     <tabs.Tabs
       id="languages"
       aria-label="Language"

@@ -1,4 +1,4 @@
-import test_tabs { BrowserTab, role }
+import test_tabs { BrowserTab }
 import ../steps { enter, open_small_design }
 
 with test_tabs
@@ -37,7 +37,7 @@ test "the code follows the language, the units, the axis and the correction" {
   tab = open_small_design()
   tab.click("C#")
   tab.click("y points down")
-  tab.click(role(:button, "Corrected"))
+  tab.click("Use the corrected ones")
   enter(tab, "Tile size", "1")
   code = copy_code(tab)
   expect code.starts_with("// Corrected constants") and code.contains("in tiles, and y points up.")

@@ -28,19 +28,6 @@ h2 {
   text-transform: uppercase;
 }
 
-.field {
-  display: grid;
-  grid-template-columns: 6.2rem minmax(0, 1fr) 3.7rem 2.7rem;
-  align-items: center;
-  gap: 0 0.45rem;
-
-  label { font-size: 0.87rem; font-weight: 400; white-space: nowrap; cursor: help }
-  input { width: 100%; min-width: 0; height: 1.85rem; min-height: 0 }
-  input[id] { padding: 0 0.4rem; text-align: end; font-variant-numeric: tabular-nums }
-  small { grid-column: 1 / -1 }
-}
-
-.unit { color: var(--muted-foreground); font-size: 0.75rem }
 .check { margin-top: 0.2rem; font-size: 0.87rem; font-weight: 400 }
 
 .orders {

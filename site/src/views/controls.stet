@@ -2,24 +2,8 @@
 import widgets/tooltips
 import ../rules/design { Setting }
 import ../rules/motion { Order }
-import ../rules/wording
 import ../workbench
-
-table hint(setting: Setting) -> Str {
-  :height     => "How high the hero's feet get when the button is held."
-  :duration   => "From takeoff to landing, on level ground, with the button held."
-  :fall       => "How many times stronger gravity is on the way down. 1 gives an even arc."
-  :tap_height => "How high a quick tap should go, as a share of the full jump."
-  :tap_time   => "How long the button stays down in a quick tap."
-  :run_speed  => "The hero keeps this speed on the ground and in the air."
-  :width      => "The width of the hero's collision box."
-  :coyote     => "For how many frames after running off the edge a jump still works."
-  :gap        => "From edge to edge. You can also drag the far ledge in the picture."
-  :ledge      => "How far the far ledge is above the near one. Below zero, it's a drop."
-  :run_up     => "How far the hero's front is from the edge on frame 0."
-  :frame_rate => "How many times a second your game steps its physics."
-  :tile_size  => "Scales the constants in the code. Use 1 if your engine counts in tiles."
-}
+import ./field { Field }
 
 pub view Controls() {
   <aside class="controls" aria-label="Your design">
@@ -46,51 +30,6 @@ view Group(title: Str, settings: [Setting], children: view()) {
     for setting in settings { <Field setting={setting}/> }
     children()
   </section>
-}
-
-pub view Field(setting: Setting) {
-  var is_refused = false
-  live current = workbench.design.get(setting)
-
-  task forget_refusal {
-    restart on @current
-
-    @is_refused = false
-  }
-
-  fn enter(text: Str) {
-    entered = setting.read(text)
-    @is_refused = entered is none
-    if entered is some(number) { workbench.set(setting, number) }
-  }
-
-  <div class="field">
-    <label for="field-{setting.name}" data-tip={hint(setting)}>{setting.label}</label>
-    <input
-      type="range"
-      aria-label="{setting.label} slider"
-      aria-valuetext="{wording.setting_value(setting, @current)} {setting.unit}"
-      min={setting.low}
-      max={setting.high}
-      step={setting.step}
-      value={@current}
-      on.input={workbench.set(setting, value)}
-    />
-    <input
-      id="field-{setting.name}"
-      autocomplete="off"
-      inputmode={if setting.low >= 0 { "decimal" }}
-      aria-description={hint(setting)}
-      value={wording.setting_value(setting, @current)}
-      on.change={enter(value)}
-    />
-    <span class="unit">{setting.unit}</span>
-    if @is_refused {
-      <small class="danger" role="alert">
-        "Enter a number from {wording.setting_value(setting, setting.low)} to {wording.setting_value(setting, setting.high)}."
-      </small>
-    }
-  </div>
 }
 
 view OrderChoice() {

@@ -2,9 +2,10 @@
 .no { color: var(--bad) }
 .caption { font-size: 0.87rem }
 
-.screen { position: relative; display: grid; gap: 0.4rem }
+.screen { display: contents }
 .picture { position: relative; overflow: clip; overflow-clip-margin: 4px }
 
 @media (width >= 50rem) {
+  .screen { position: relative; display: block }
   .legend { position: absolute; top: 0.3rem; right: 0.7rem; pointer-events: none }
 }

@@ -49,6 +49,8 @@ pub view Masthead() {
         </button>
       }
     </div>
-    <button class="small" on.click={copy_link()}><Icon name={icons.link}/>"Copy link"</button>
+    <button class="small" aria-label="Copy link" on.click={copy_link()}>
+      <Icon name={icons.link}/><span class="wide-only">"Copy link"</span>
+    </button>
   </header>
 }

@@ -104,6 +104,6 @@ main {
   main { grid-template: "bench" "details" / minmax(0, 1fr) }
   .bench { grid-area: bench; display: flex; flex-direction: column; gap: 0.7rem }
   .results, .card.gap { display: contents }
-  .bench .picture { position: sticky; top: 0; z-index: 1 }
+  .bench .picture { position: sticky; top: 0; z-index: 1; background: var(--night) }
   html { scroll-padding-top: 60vw }
 }

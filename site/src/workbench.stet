@@ -48,6 +48,10 @@ pub fn outcomes(kind: Jump) -> List<Outcome> {
 
 pub fn window(kind: Jump) -> List<Int> { takeoffs.window(outcomes(kind)) }
 
+pub fn does_correction_clear() -> Bool {
+  not @design.is_corrected and takeoffs.outcomes(Level(@design, @corrected), :held).has(:cleared)
+}
+
 fn middle(frames: [Int]) -> Int? { frames.get(frames.size / 2) }
 
 pub fn choose_jump(kind: Jump) { @jump = kind }

@@ -18,3 +18,5 @@ pub fn Preset.applied_to(self, current: Design) -> Design {
   design.set_full_footing(current.needs_full_footing)
   design
 }
+
+pub fn Preset.describes(self, design: Design) -> Bool { @applied_to(design) == design }

@@ -1,6 +1,6 @@
 dl {
   display: grid;
-  grid-template-columns: repeat(auto-fit, minmax(9rem, 1fr));
+  grid-template-columns: repeat(4, 1fr);
   gap: 0.5rem 1rem;
   margin: 0;
 }
@@ -15,4 +15,8 @@ dd b { color: var(--foreground); font: 600 1.3rem var(--mono) }
 
   &.on-target { border-color: var(--good) }
   button { margin-left: 0.4rem; font-size: inherit }
+}
+
+@media (width < 620px) {
+  dl { grid-template-columns: 1fr 1fr }
 }

@@ -21,7 +21,7 @@
   flex-wrap: wrap;
   align-items: center;
   justify-content: space-between;
-  min-height: 1.87rem;
+  min-height: 1.6rem;
   color: var(--muted-foreground);
   font-size: 0.87rem;
 

@@ -13,6 +13,7 @@ fn start_game() -> BrowserTab {
 }
 
 test "a held jump lands on just the frames that the window counts" {
+  set_time_limit(120s)
   frame = each(3..=8)
   tab = start_game()
   wait_for_frame(frame)

@@ -5,7 +5,9 @@
 .screen { display: contents }
 .picture { position: relative; overflow: clip; overflow-clip-margin: 4px }
 
-@media (width >= 50rem) {
+@media (width >= 75rem) {
   .screen { position: relative; display: block }
   .legend { position: absolute; top: 0.3rem; right: 0.7rem; pointer-events: none }
 }
+
+h2 button { font: inherit }

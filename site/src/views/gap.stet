@@ -35,7 +35,15 @@ view Verdict() {
       <span class="yes">"Cleared"</span>
       " by a {working.name} jump on {report.window_frames(workbench.outcomes(working))}"
     } else {
-      <span class="no">"Not cleared"</span> " by a jump on any frame"
+      <span class="no">"Not cleared"</span>
+      if workbench.does_correction_clear() {
+        " until you "
+        <button class="link" on.click={workbench.set_corrected(true)}>
+          "correct the constants"
+        </button>
+      } else {
+        " on any frame, held or tapped"
+      }
     }
   </h2>
 }

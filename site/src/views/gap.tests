@@ -51,7 +51,7 @@ test "a gap that's too wide has no window, and shows the last chance to jump" {
   tab = open_small_design()
   tab.type("Held takeoff frame", "2")
   enter(tab, "Gap width", "6")
-  expect text_of(tab, ".gap h2") == "Not cleared by a jump on any frame"
+  expect text_of(tab, ".gap h2") == "Not cleared on any frame, held or tapped"
   expect text_of(tab, ".caption")
     == "Held from frame 7: the hero falls into the pit, 1 tile short of the far side."
 }
@@ -80,4 +80,14 @@ test "the page points out a gap that needs no jump, and a run-up that cuts the w
   expect text_of(tab, ".gap .note") == ""
   enter(tab, "Gap width", "1.25")
   expect text_of(tab, ".gap .note").contains("a longer run-up")
+}
+
+test "a ledge that only the corrected jump reaches says so" {
+  tab = open_small_design()
+  enter(tab, "Ledge height", "1.8")
+  expect text_of(tab, ".gap h2") == "Not cleared until you correct the constants"
+  tab.click("correct the constants")
+
+  // The corrected jump is above 1.8 tiles on its third, fourth and fifth frames.
+  expect text_of(tab, ".gap h2") == "Cleared by a held jump on frames 5 to 6"
 }

@@ -9,9 +9,10 @@ action choose(preset: Preset) {
   overlap if running
 
   before = workbench.design
-  chosen = preset.applied_to(before)
-  if chosen == before { return }
-  workbench.load(chosen)
+  workbench.load(preset.applied_to(before))
+
+  // There's only something to lose if the design was the developer's own.
+  if Preset.all.any(it => it.describes(before)) { return }
   if await toasts.show_with_button("Loaded {preset.label}", "Undo", duration: 6s) {
     workbench.load(before)
   }
@@ -42,7 +43,7 @@ pub view Masthead() {
       for preset in Preset.all {
         <button
           class="small ghost"
-          aria-pressed={preset.applied_to(workbench.design) == workbench.design}
+          aria-pressed={preset.describes(workbench.design)}
           on.click={choose(preset)}
         >
           {preset.label}

@@ -30,7 +30,7 @@ pub view Backdrop(camera: Camera) {
   <g transform="scale({camera.width / 100.0} {camera.height / 100.0})">
     <path
       class="stars"
-      d="M6 14h0M15 31h0M22 8h0M31 22h0M44 6h0M58 12h0M69 5h0M77 25h0M86 11h0M95 33h0"
+      d="M6 14h0M15 31h0M22 8h0M31 22h0M44 16h0M58 12h0M69 19h0M77 25h0M86 14h0M95 33h0"
     />
     <path
       fill="#2c2152"

@@ -8,3 +8,7 @@ text { fill: #d9d5f5; font-size: 12px }
 .target { stroke: #ffffff55; stroke-dasharray: 2 5 }
 .ruler { stroke: #ffffff55 }
 .window { stroke: var(--good); stroke-width: 2.5 }
+
+@media (620px <= width < 75rem) {
+  text { font-size: 16px }
+}

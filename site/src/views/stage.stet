@@ -23,11 +23,13 @@ live scene = {
   })
 
   peak = max(workbench.design.number(:height), tiles(workbench.held_arc.peak()))
+  top = max(peak, @ledge_top) + scenery.hero_height
+  margin = 0.07 * (top - @pit_floor)
   Bounds {
     left: -@hero_width - 0.5,
     right: max(@far_edge + 3.0, tiles(longest.last()?.front else 0) + 1.0),
-    bottom: @pit_floor - 0.4,
-    top: max(peak, @ledge_top) + scenery.hero_height + 0.3,
+    bottom: @pit_floor - margin,
+    top: top + margin,
   }
 }
 
@@ -75,7 +77,9 @@ view Measures(camera: Camera) {
   fronts = workbench.window(workbench.jump).map(frame => tiles(frame * workbench.level.stride))
 
   <path class="target" d="M0 {camera.y(target)}H{camera.width}"/>
-  <text x="10" y={camera.y(target) - 6.0}>"Asked for: {wording.tiles(target)}"</text>
+  if not game.is_on {
+    <text x="10" y={camera.y(target) - 6.0}>"Asked for: {wording.tiles(target)}"</text>
+  }
   <path class="ruler" d="M{camera.x(@near_edge)} {ruler}H{camera.x(@far_edge)}"/>
   <text x={camera.x((@near_edge + @far_edge) / 2.0)} y={ruler - 6.0} text-anchor="middle">
     {wording.tiles(@far_edge - @near_edge)}

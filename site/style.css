@@ -26,7 +26,7 @@
   --secondary: var(--raised);
   --accent: var(--raised);
   --border: var(--line);
-  --muted-foreground: #aaa7c6;
+  --muted-foreground: light-dark(#55527a, #aaa7c6);
 }
 
 .page {

@@ -36,7 +36,25 @@ fn lines() -> List<Line> {
   workbench.attempt[takeoff.frame..].map(run => line_for(run, takeoff, ideal))
 }
 
+// The table is the slowest thing on the page to draw, so it waits until it's asked for.
 pub view FramesCard() {
+  var is_open = false
+
+  <section class="card frames">
+    <header>
+      <h2>"Frame by frame"</h2>
+      <button class="small" aria-expanded={@is_open} on.click={@is_open = not @is_open}>
+        if @is_open { "Hide the numbers" } else { "Show the numbers" }
+      </button>
+    </header>
+    <p class="muted">
+      "The {workbench.jump.name} jump from frame {workbench.takeoff}, to compare with what your game logs. Positions are in tiles from the near ledge's corner, before any collision moves the hero, and speed is in tiles a second."
+    </p>
+    if @is_open { <FramesTable/> }
+  </section>
+}
+
+view FramesTable() {
   live columns = [
     data_table.column("frame", "Frame", sortable: false, numeric: true),
     data_table.column("front", "Front", sortable: false, numeric: true),
@@ -47,16 +65,10 @@ pub view FramesCard() {
   ]
   live table = data_table.table(lines(), line => "{line.frame}", @columns, is_paged: false)
 
-  <section class="card frames">
-    <h2>"Frame by frame"</h2>
-    <p class="muted">
-      "The {workbench.jump.name} jump from frame {workbench.takeoff}, to compare with what your game logs. Positions are in tiles from the near ledge's corner, before any collision moves the hero, and speed is in tiles a second."
-    </p>
-    <data_table.Table
-      table={@table}
-      label="Every frame of the jump"
-      cards={false}
-      style.max-height="19rem"
-    />
-  </section>
+  <data_table.Table
+    table={@table}
+    label="Every frame of the jump"
+    cards={false}
+    style.max-height="24rem"
+  />
 }

@@ -9,6 +9,7 @@ fn column(tab: BrowserTab, number: Int) -> Text {
 
 test "the table lists the chosen jump as it was worked by hand" {
   tab = open_small_design()
+  tab.click("Show the numbers")
   tab.type("Tapped takeoff frame", "5")
   expect column(tab, 1) == "5 | 6 | 7 | 8 | 9 | 10"
   expect column(tab, 2) == "-0.500 | 0.000 | 0.500 | 1.000 | 1.500 | 2.000"

@@ -25,10 +25,6 @@ pub type Outcome =
 
 pub fn Course.is_over_near_ledge(self, spot: Spot) -> Bool { spot.front - @hero_width < @near_edge }
 
-pub fn Course.is_inside_far_ledge(self, spot: Spot) -> Bool {
-  spot.front > @far_edge and spot.height < @ledge_top
-}
-
 // How the run ends in the step between two frames, or none if it goes on.
 //
 // If the hero passes the far edge in a step that also passes the ledge's top, an engine may land it

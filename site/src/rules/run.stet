@@ -51,6 +51,17 @@ pub fn Level.advance(self, run: Run, is_down: Bool) -> Run {
       and result.outcome == @course.contact(run.spot(), result.spot())
   }
 
+  // The ledge holds the hero up while any of its width is over it. After that, only physics moves
+  // it.
+  claim if run.outcome is none {
+    is_off_ledge = result.front - @course.hero_width >= @course.near_edge
+    result.frames_off_ledge == run.frames_off_ledge + if is_off_ledge { 1 } else { 0 }
+  }
+
+  claim if run.outcome is none and run.takeoff is not none {
+    result.body == @physics.step(run.body, is_down)
+  }
+
   if run.outcome is not none { return run }
   var next = Run { ..run, frame: run.frame + 1, front: run.front + @stride }
   if is_down and @can_jump(run) {

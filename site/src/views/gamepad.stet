@@ -19,6 +19,7 @@ pub view PlayButton() {
 // follow a pointer that slides off, so that it still hears the release.
 pub view Pad() {
   <button
+    id="pad"
     class="pad plain"
     aria-label="Jump"
     autofocus

@@ -80,3 +80,13 @@ test "Escape, a change to the level or a choice of takeoff leaves the game" {
   expect tab.is_visible("Try it yourself") and tab.count(css(".pad")) == 0
   expect text_of(tab, ".caption").starts_with("Held from frame")
 }
+
+test "slow motion slows the game to a quarter, and Space still jumps" {
+  tab = start_game()
+  tab.click("Slow motion")
+  wait(900ms + 200ms * 6)
+  tab.key_down("space")
+  wait(2s)
+  expect text_of(tab, ".caption b") == "You pressed on frame 6:"
+    and hero_position(tab) == (3.0, 1.0)
+}

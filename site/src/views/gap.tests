@@ -91,3 +91,17 @@ test "a ledge that only the corrected jump reaches says so" {
   // The corrected jump is above 1.8 tiles on its third, fourth and fifth frames.
   expect text_of(tab, ".gap h2") == "Cleared by a held jump on frames 5 to 6"
 }
+
+test "a click anywhere in a cell picks that frame, and the mark moves onto it" {
+  tab = open_small_design()
+  strip = css(".strip.tapped .cells")
+  box = tab.bounding_box(strip)
+  cell = box.width / 8.0
+  for (frame, share) in [(0, 0.1), (2, 0.9), (3, 0.1), (7, 0.9)] {
+    tab.point_at(strip, cell * (F64(frame) + share), 10.0)
+    tab.pointer_down()
+    tab.pointer_up()
+    expect text_of(tab, ".caption b") == "Tapped from frame {frame}:"
+    expect tab.bounding_box(css(".cursor")).x.is_near(box.x + cell * F64(frame), 1.0)
+  }
+}

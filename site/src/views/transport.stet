@@ -1,5 +1,6 @@
 // The controls that replay an attempt, or step through it.
 import icons { Icon }
+import ../game
 import ../replay
 import ../rules/wording
 import ../workbench
@@ -29,14 +30,15 @@ pub view Transport() {
   </div>
 }
 
+// In the game, the focus goes back to the jump button, or else Space would flip this switch.
+fn set_slow(is_on: Bool) {
+  replay.set_slow(is_on)
+  if game.is_on { Window.focus("pad") }
+}
+
 pub view SlowSwitch() {
   <label class="slow">
-    <input
-      type="checkbox"
-      role="switch"
-      checked={replay.is_slow}
-      on.change={replay.set_slow(checked)}
-    />
+    <input type="checkbox" role="switch" checked={replay.is_slow} on.change={set_slow(checked)}/>
     "Slow motion"
   </label>
 }

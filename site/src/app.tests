@@ -1,4 +1,6 @@
 import test_tabs { BrowserTab, css, open_tab, wait }
+import ./rules/design { Design, Setting }
+import ./rules/link
 import ./steps { enter, open_small_design }
 
 with test_tabs
@@ -79,4 +81,17 @@ test "a number takes effect as it's typed, and a half-typed one is left in its f
   tab.click("Python")
   expect tab.value("Jump height") == "3" and tab.is_visible("jump.py")
   expect tab.is_visible("Enter a number from 0.5 to 10.")
+}
+
+test "the page draws a design with every setting at its lowest, its highest, or some of each" {
+  set_time_limit(120s)
+  (even_high, odd_high) = (each(false, true), each(false, true))
+  var design = Design()
+  for i, setting in Setting.all {
+    is_high = if i % 2 == 0 { even_high } else { odd_high }
+    design.set(setting, if is_high { setting.high } else { setting.low })
+  }
+
+  tab = open_tab("/?jump={link.write(design)}~corrected")
+  expect accuracy(tab).ends_with(", as you asked.") and tab.count(css(".hero")) == 1
 }

@@ -44,3 +44,9 @@ test "the code follows the language, the units, the axis and the correction" {
   expect code.contains("const double LAUNCH_SPEED = 22.505;")
     and code.contains("hero.vy -= gravity * DT;")
 }
+
+test "the code says how much coyote time was counted on" {
+  tab = open_small_design()
+  enter(tab, "Coyote time", "3")
+  expect copy_code(tab).contains("// Allow one for 3 frames after the hero runs off a ledge.")
+}

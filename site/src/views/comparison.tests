@@ -43,3 +43,10 @@ test "a tap that can't be as low as was asked is pointed out" {
     "A tap of 1 frame can't stop as low as 0.5 tiles. Even corrected, it goes 0.88 tiles high."
   )
 }
+
+test "the ideal curve is on the same time scale as the frames" {
+  tab = open_small_design()
+  (curve, dots) =
+    (numbers_in(tab, ".whole .held .ideal", "d"), numbers_in(tab, ".whole .held .corrected", "d"))
+  expect curve[curve.size - 2] == dots[dots.size - 2]
+}

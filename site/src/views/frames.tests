@@ -1,5 +1,5 @@
 import test_tabs { BrowserTab }
-import ../steps { open_small_design, text_of }
+import ../steps { enter, open_small_design, text_of }
 
 with test_tabs
 
@@ -17,4 +17,12 @@ test "the table lists the chosen jump as it was worked by hand" {
   expect column(tab, 4) == "0.000 | 0.875 | 1.400 | 1.486 | 1.278 | 0.819"
   expect column(tab, 5) == "0.000 | 15.000 | 6.000 | -3.000 | -8.000 | -13.000"
   expect column(tab, 6) == "Pressed | Let go |  |  |  | Hits the side"
+}
+
+test "in coyote time, the ideal height starts from below the ledge too" {
+  tab = open_small_design()
+  tab.click("Show the numbers")
+  enter(tab, "Coyote time", "2")
+  tab.type("Held takeoff frame", "9")
+  expect column(tab, 3) == "-0.250 | 0.500" and column(tab, 4) == "-0.250 | 0.625"
 }

@@ -1,5 +1,5 @@
 import test_tabs { css }
-import ../steps { hero_position, open_small_design, stage_points, text_of }
+import ../steps { enter, hero_position, open_small_design, stage_points, text_of }
 
 with test_tabs
 
@@ -30,4 +30,20 @@ test "the ledge, the good takeoffs and the hero are drawn where the rules have t
   tab.type("Held takeoff frame", "2")
   expect stage_points(tab, ".ghost-hero", "transform")[0] == (-2.0, 0.0)
   expect hero_position(tab) == (2.0, -1.0) and tab.count(css(".hurt")) == 1
+}
+
+test "choosing the tap shows its own good takeoffs, and leaves the verdict alone" {
+  tab = open_small_design()
+  enter(tab, "Ledge height", "0.5")
+  tab.click("Tapped")
+  expect stage_points(tab, ".window", "d") == [(0.0, 0.0), (0.5, 0.0)]
+  expect text_of(tab, ".gap h2") == "Cleared by a held jump on frames 4 to 7"
+}
+
+test "a jump in coyote time starts both of its arcs from where the hero has fallen to" {
+  tab = open_small_design()
+  enter(tab, "Coyote time", "2")
+  tab.type("Held takeoff frame", "9")
+  expect stage_points(tab, ".flight.held .steps", "d") == [(1.5, -0.25), (2.0, 0.5)]
+  expect stage_points(tab, ".flight.held .ideal", "d").first() == (1.5, -0.25)
 }

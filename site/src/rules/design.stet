@@ -117,9 +117,22 @@ pub fn Design.set_full_footing(edit self, is_on: Bool) { @needs_full_footing = i
 pub fn Design.number(self, setting: Setting) -> F64 { setting.number(@get(setting)) }
 
 // The time in the air, to the nearest whole frame.
-pub fn Design.air_frames(self) -> Int { (@duration * @frame_rate + 50) / 100 }
+pub fn Design.air_frames(self) -> Int {
+  claim -50 < result * 100 - @duration * @frame_rate <= 50
 
-// A game sees even the shortest tap for one frame.
-pub fn Design.tap_frames(self) -> Int { max(1, (@tap_time * @frame_rate + 500) / 1000) }
+  (@duration * @frame_rate + 50) / 100
+}
 
-pub fn Design.tap(self) -> Press { :tapped(@tap_frames()) }
+// The tap's time to the nearest whole frame, but a game sees even the shortest tap for one.
+pub fn Design.tap_frames(self) -> Int {
+  spec exact = @tap_time * @frame_rate
+  claim if exact < 500 { result == 1 } else { -500 < result * 1000 - exact <= 500 }
+
+  max(1, (@tap_time * @frame_rate + 500) / 1000)
+}
+
+pub fn Design.tap(self) -> Press {
+  claim result is :tapped(frames) and frames == @tap_frames() and frames >= 1
+
+  :tapped(@tap_frames())
+}

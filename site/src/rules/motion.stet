@@ -27,21 +27,40 @@ pub data Physics { constants: Constants, order: Order, frame_rate: FrameRate }
 // The height of the hero's feet in ticks, and how many ticks it gains in a frame.
 pub data Body { height: Int = 0, speed: Int = 0 }
 
+// The ticks in one tile.
+pub spec fn Physics.tile(self) -> Int { 2000 * @frame_rate * @frame_rate }
+
 // Converts thousandths of a tile to ticks.
-pub fn Physics.ticks(self, length: Int) -> Int { length * 2 * @frame_rate * @frame_rate }
+pub fn Physics.ticks(self, length: Int) -> Int {
+  claim result * 1000 == length * @tile()
+
+  length * 2 * @frame_rate * @frame_rate
+}
 
 // Converts thousandths of a tile per second to ticks per frame.
-pub fn Physics.ticks_per_frame(self, speed: Int) -> Int { speed * 2 * @frame_rate }
+pub fn Physics.ticks_per_frame(self, speed: Int) -> Int {
+  claim result * @frame_rate * 1000 == speed * @tile()
+
+  speed * 2 * @frame_rate
+}
 
 pub fn Physics.tiles(self, ticks: Int) -> F64 { F64(ticks) / F64(@ticks(1000)) }
 
 pub fn Physics.seconds(self, frames: Int) -> F64 { F64(frames) / F64(@frame_rate) }
 
 pub fn Physics.launch(self, body: Body) -> Body {
+  claim result.height == body.height
+  claim result.speed * @frame_rate * 1000 == @constants.launch_speed * @tile()
+
   Body { ..body, speed: @ticks_per_frame(@constants.launch_speed) }
 }
 
 pub fn Physics.gravity(self, body: Body, is_held: Bool) -> Constant {
+  // The button only matters while the hero is rising.
+  claim if body.speed > 0 and is_held { result == @constants.rise_gravity }
+  claim if body.speed > 0 and not is_held { result == @constants.release_gravity }
+  claim if body.speed <= 0 { result == @constants.fall_gravity }
+
   if body.speed <= 0 { return @constants.fall_gravity }
   if is_held { @constants.rise_gravity } else { @constants.release_gravity }
 }
@@ -54,6 +73,10 @@ pub fn Physics.step(self, body: Body, is_held: Bool) -> Body {
     :position_first => result.height == body.height + body.speed
     :averaged => 2 * (result.height - body.height) == body.speed + result.speed
   }
+
+  // In tiles and seconds, that's a loss of g·dt with nothing rounded.
+  claim (body.speed - result.speed) * @frame_rate * @frame_rate * 1000
+    == @gravity(body, is_held) * @tile()
 
   half_pull = @gravity(body, is_held)
   speed = body.speed - 2 * half_pull
@@ -70,6 +93,8 @@ pub fn Physics.step(self, body: Body, is_held: Bool) -> Body {
 pub type Press = held | tapped(frames: Int)
 
 pub fn Press.is_down(self, frames_since_takeoff: Int) -> Bool {
+  claim result == not (self is :tapped(frames) and frames <= frames_since_takeoff)
+
   match self {
     :held => true
     :tapped(frames) => frames_since_takeoff < frames

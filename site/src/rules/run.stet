@@ -10,6 +10,19 @@ const pit_depth = 200
 pub data Level { physics: Physics, course: Course, stride: Distance, coyote_frames: Int }
 
 pub fn Level.new(design: Design, physics: Physics) -> Level {
+  // Each length is exactly the one that was asked for, which counts hundredths of a tile.
+  spec tile = physics.tile()
+  claim result.course.near_edge * 100 == design.run_up * tile
+  claim (result.course.far_edge - result.course.near_edge) * 100 == design.gap * tile
+  claim result.course.ledge_top * 100 == design.ledge * tile
+  claim result.course.hero_width * 100 == design.width * tile
+  claim result.course.pit_floor == min(0, result.course.ledge_top) - 2 * tile
+
+  // A second's worth of strides covers the run speed.
+  claim result.stride * physics.frame_rate * 100 == design.run_speed * tile
+  claim result.physics == physics and result.coyote_frames == design.coyote
+  claim result.course.needs_full_footing == design.needs_full_footing
+
   hundredth = physics.ticks(10)
   course = Course {
     near_edge: design.run_up * hundredth,

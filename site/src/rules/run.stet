@@ -47,7 +47,11 @@ pub data Run {
   outcome: Outcome? = none,
 }
 
-pub fn Run.spot(self) -> Spot { Spot { front: @front, height: @body.height } }
+pub fn Run.spot(self) -> Spot {
+  claim result.front == @front and result.height == @body.height
+
+  Spot { front: @front, height: @body.height }
+}
 
 pub fn Level.can_jump(self, run: Run) -> Bool {
   run.outcome is none and run.takeoff is none and run.frames_off_ledge <= @coyote_frames
@@ -64,15 +68,27 @@ pub fn Level.advance(self, run: Run, is_down: Bool) -> Run {
       and result.outcome == @course.contact(run.spot(), result.spot())
   }
 
-  // The ledge holds the hero up while any of its width is over it. After that, only physics moves
-  // it.
+  // The hero is off the ledge only once all of its width is.
   claim if run.outcome is none {
     is_off_ledge = result.front - @course.hero_width >= @course.near_edge
     result.frames_off_ledge == run.frames_off_ledge + if is_off_ledge { 1 } else { 0 }
   }
 
-  claim if run.outcome is none and run.takeoff is not none {
-    result.body == @physics.step(run.body, is_down)
+  // A jump starts from the height that the hero is at, and moves it on that same frame. Until then
+  // the ledge holds it still. In any other case it's in the air, and only physics moves it.
+  claim if run.outcome is none {
+    if is_down and @can_jump(run) {
+      result.body == @physics.step(@physics.launch(run.body), true)
+    } else if run.takeoff is none and run.frames_off_ledge == 0 {
+      result.body == run.body
+    } else {
+      result.body == @physics.step(run.body, is_down)
+    }
+  }
+
+  // Nothing but the one jump lifts the hero, so coyote time and a second press give it no height.
+  claim if result.takeoff == run.takeoff and run.body.speed <= 0 {
+    result.body.height <= run.body.height and result.body.speed <= run.body.speed
   }
 
   if run.outcome is not none { return run }

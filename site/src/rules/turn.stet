@@ -23,6 +23,9 @@ pub fn Turn.is_over(self) -> Bool { @run.outcome is not none }
 
 // A press that came and went since the last frame is down for this one.
 pub fn Turn.advance(edit self, level: Level) {
+  // The player's hero is moved by the same step as the window's.
+  claim @run == level.advance(old @run, old @is_down or old @has_unseen_press)
+
   if @is_over() { return }
   is_down = @is_down or @has_unseen_press
   @has_unseen_press = false

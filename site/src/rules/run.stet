@@ -7,7 +7,15 @@ import ./motion { Body, Physics }
 const pit_depth = 200
 
 // A course and a hero to run it. `stride` is the ticks that the hero runs in a frame.
-pub data Level { physics: Physics, course: Course, stride: Distance, coyote_frames: Int }
+pub type Level {
+  pub readonly physics: Physics,
+  pub readonly course: Course,
+  pub readonly stride: Distance,
+  pub readonly coyote_frames: Int,
+}
+  // The hero starts on the near ledge, above the pit, and runs toward the far one.
+  claim 0 < @course.near_edge < @course.far_edge and @course.pit_floor < min(0, @course.ledge_top)
+  claim @stride > 0 and @coyote_frames >= 0
 
 pub fn Level.new(design: Design, physics: Physics) -> Level {
   // Each length is exactly the one that was asked for, which counts hundredths of a tile.
@@ -53,7 +61,27 @@ pub fn Run.spot(self) -> Spot {
   Spot { front: @front, height: @body.height }
 }
 
+// Whether the hero's back hasn't yet reached the near edge on this frame.
+pub spec fn Level.is_on_run_up(self, frame: Int) -> Bool {
+  frame * @stride - @course.hero_width < @course.near_edge
+}
+
+// Whether a run's place, and its count of frames off the ledge, are those of its frame.
+pub spec fn Level.is_in_step(self, run: Run) -> Bool {
+  last_on_ledge = run.frame - run.frames_off_ledge
+  run.front == run.frame * @stride
+    and 0 <= last_on_ledge <= run.frame
+    and @is_on_run_up(last_on_ledge)
+    and (last_on_ledge == run.frame or not @is_on_run_up(last_on_ledge + 1))
+}
+
 pub fn Level.can_jump(self, run: Run) -> Bool {
+  // There's one jump, until the coyote time after the hero's last frame over the near ledge.
+  claim if @is_in_step(run) {
+    result
+      == (run.outcome is none and run.takeoff is none and @is_on_run_up(run.frame - @coyote_frames))
+  }
+
   run.outcome is none and run.takeoff is none and run.frames_off_ledge <= @coyote_frames
 }
 
@@ -62,6 +90,7 @@ pub fn Level.advance(self, run: Run, is_down: Bool) -> Run {
   claim if run.outcome is not none { result == run }
   claim result.takeoff == if is_down and @can_jump(run) { some(run.frame) } else { run.takeoff }
   claim if not @can_jump(run) { not @can_jump(result) }
+  claim if @is_in_step(run) { @is_in_step(result) }
   claim if run.outcome is none {
     result.frame == run.frame + 1
       and result.front == run.front + @stride

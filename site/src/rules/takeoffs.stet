@@ -49,11 +49,27 @@ pub fn outcomes(level: Level, press: Press) -> List<Outcome> {
   claim every takeoff in 0..result.size { level.can_jump(played(level, no_jump, takeoff)) }
   claim not level.can_jump(played(level, no_jump, result.size))
 
+  // That's when the coyote time runs out, unless a hero that doesn't jump has ended its run by
+  // then.
+  claim every takeoff in 0..result.size { level.is_on_run_up(takeoff - level.coyote_frames) }
+  claim not level.is_on_run_up(result.size - level.coyote_frames)
+    or played(level, no_jump, result.size).outcome is not none
+
+  // No frame is left out on which the hero stands on the near ledge, short of the far one.
+  claim not level.is_on_run_up(result.size) or result.size * level.stride > level.course.far_edge
+
   var found = List<Outcome>()
   var approach = Run {}
   while level.can_jump(approach) {
     invariant approach.frame == found.size and approach == played(level, no_jump, found.size)
+    invariant level.is_in_step(approach) and approach.takeoff is none
+    invariant if approach.frames_off_ledge == 0 {
+      approach.body.height == 0
+        and (approach.outcome is none or approach.front > level.course.far_edge)
+    }
+
     invariant every takeoff in 0..found.size { level.can_jump(played(level, no_jump, takeoff)) }
+    invariant every takeoff in 0..found.size { level.is_on_run_up(takeoff - level.coyote_frames) }
     invariant every takeoff, outcome in found {
       ends_in(level, Attempt { takeoff, press }, outcome)
     }

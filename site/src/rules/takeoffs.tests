@@ -40,6 +40,20 @@ test "a hero runs across a crack that's narrower than it is, but not a real gap"
   expect not can_run_across(simple_level(300, 0))
 }
 
+test "coyote time adds frames to try, until a hero that doesn't jump has ended its run" {
+  // This hero runs half a tile in each frame, and its back leaves the near ledge on frame 8.
+  var design = design_with([(:frame_rate, 20), (:run_speed, 1000), (:width, 100), (:run_up, 300)])
+  for (coyote, gap, frames) in [(0, 400, 8), (3, 400, 11), (12, 175, 10), (12, 50, 8), (0, 50, 8)] {
+    design.set(:coyote, coyote)
+    design.set(:gap, gap)
+    expect outcomes(Level(design, tuning.textbook(design)), :held).size == frames
+  }
+
+  // A hero that's wider than the gap meets the raised ledge while it's still on the near one.
+  design.set(:width, 300)
+  expect outcomes(Level(design, tuning.textbook(design)), :held).size == 8
+}
+
 // A plain model of the window, which shares no stepping or collision code with the page. It plays
 // each attempt from frame 0.
 fn model_clears(level: Level, takeoff: Int, press: Press) -> Bool {

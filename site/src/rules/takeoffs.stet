@@ -1,5 +1,5 @@
 // Tries a jump from every frame on which there can be one, and finds those that clear the gap.
-import ./course { Outcome }
+import ./course { Course, Outcome, Spot }
 import ./motion { Press }
 import ./run { Level, Run }
 
@@ -9,6 +9,11 @@ pub data Attempt { takeoff: Int, press: Press }
 const no_jump = Attempt { takeoff: 0, press: :tapped(0) }
 
 fn Attempt.is_down(self, frame: Int) -> Bool {
+  claim result == match @press {
+    :held => @takeoff <= frame
+    :tapped(frames) => @takeoff <= frame < @takeoff + frames
+  }
+
   frame >= @takeoff and @press.is_down(frame - @takeoff)
 }
 
@@ -22,10 +27,26 @@ spec fn ends_in(level: Level, attempt: Attempt, outcome: Outcome) -> Bool {
   any frames: Int { played(level, attempt, frames).outcome == outcome }
 }
 
+spec fn is_in_the_open(course: Course, spot: Spot) -> Bool {
+  spot.height > if spot.front > course.far_edge { course.ledge_top } else { course.pit_floor }
+}
+
 // Every frame of an attempt, from the start to its outcome.
 pub fn trace_attempt(level: Level, attempt: Attempt) -> List<Run> {
   claim every frame, run in result { run == played(level, attempt, frame) }
-  claim result.last()?.outcome is not none
+  claim result.last()?.outcome is some(outcome) and ends_in(level, attempt, outcome)
+
+  // The hero keeps its speed, and only the last frame can have it inside the far ledge or the pit.
+  claim every frame, run in result { run.frame == frame and run.front == frame * level.stride }
+  claim every run in result[..result.size - 1] { is_in_the_open(level.course, run.spot()) }
+
+  // However it got there, a hero that clears the gap ends with its feet on the far ledge, and came
+  // from above it.
+  claim if result.last() is some(last) and last.outcome == :cleared {
+    before = result[result.size - 2]
+    last.front > level.course.far_edge
+      and before.body.height >= level.course.ledge_top >= last.body.height
+  }
 
   var run = Run {}
   var runs: List<Run> = [run]
@@ -104,6 +125,30 @@ proof fn shares_run_up(level: Level, attempt: Attempt, frames: Int) {
   if frames > 0 { shares_run_up(level, attempt, frames - 1) }
 }
 
+// An attempt has just one outcome, so a cell, the replay and the caption can't disagree about it.
+pub proof fn ends_one_way(level: Level, attempt: Attempt, one: Outcome, other: Outcome) {
+  require ends_in(level, attempt, one), ends_in(level, attempt, other)
+  claim one == other
+
+  prove every first: Int {
+    every second: Int {
+      if played(level, attempt, first).outcome == one
+          and played(level, attempt, second).outcome == other {
+        one == other
+      }
+    }
+  } by {
+    stays_ended(level, attempt, min(first, second), max(first, second))
+  }
+}
+
+proof fn stays_ended(level: Level, attempt: Attempt, earlier: Int, later: Int) {
+  require earlier <= later, played(level, attempt, earlier).outcome is not none
+  claim played(level, attempt, later) == played(level, attempt, earlier)
+
+  if earlier < later { stays_ended(level, attempt, earlier, later - 1) }
+}
+
 // The takeoff frames that succeed, in order.
 pub fn window(outcomes: [Outcome]) -> List<Int> {
   claim result == range_list(0, outcomes.size).filter(frame => outcomes[frame] == :cleared)
@@ -117,4 +162,13 @@ pub fn window(outcomes: [Outcome]) -> List<Int> {
 }
 
 // Whether the hero gets across with no jump at all.
-pub fn can_run_across(level: Level) -> Bool { finish(level, Run {}, no_jump) == :cleared }
+pub fn can_run_across(level: Level) -> Bool {
+  claim result == ends_in(level, no_jump, :cleared)
+
+  outcome = finish(level, Run {}, no_jump)
+  prove if ends_in(level, no_jump, :cleared) { outcome == :cleared } by {
+    ends_one_way(level, no_jump, outcome, :cleared)
+  }
+
+  outcome == :cleared
+}

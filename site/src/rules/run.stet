@@ -85,6 +85,18 @@ pub fn Level.can_jump(self, run: Run) -> Bool {
   run.outcome is none and run.takeoff is none and run.frames_off_ledge <= @coyote_frames
 }
 
+// A run has to end, since it uses up its chance to jump, then its upward speed, and then its
+// height.
+pub spec fn Level.chance_left(self, run: Run) -> Int {
+  max(0, @course.near_edge + @course.hero_width + (@coyote_frames + 1) * @stride - run.front)
+}
+
+pub spec fn Run.speed_left(self) -> Int { max(0, @body.speed + 1) }
+
+pub spec fn Level.height_left(self, run: Run) -> Int {
+  if run.outcome is none { 1 + max(0, run.body.height - @course.pit_floor) } else { 0 }
+}
+
 // The run one frame later. One that has ended stays as it is.
 pub fn Level.advance(self, run: Run, is_down: Bool) -> Run {
   claim if run.outcome is not none { result == run }

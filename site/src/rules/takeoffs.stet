@@ -48,10 +48,13 @@ pub fn trace_attempt(level: Level, attempt: Attempt) -> List<Run> {
       and before.body.height >= level.course.ledge_top >= last.body.height
   }
 
+  claim terminates
+
   var run = Run {}
   var runs: List<Run> = [run]
   while run.outcome is none {
-    invariant runs.size == run.frame + 1 and runs.last() == run
+    invariant runs.size == run.frame + 1 and runs.last() == run and level.is_in_step(run)
+    decreases (level.chance_left(run), run.speed_left(), level.height_left(run))
     invariant every frame, earlier in runs { earlier == played(level, attempt, frame) }
 
     run = level.advance(run, attempt.is_down(run.frame))
@@ -79,10 +82,13 @@ pub fn outcomes(level: Level, press: Press) -> List<Outcome> {
   // No frame is left out on which the hero stands on the near ledge, short of the far one.
   claim not level.is_on_run_up(result.size) or result.size * level.stride > level.course.far_edge
 
+  claim terminates
+
   var found = List<Outcome>()
   var approach = Run {}
   while level.can_jump(approach) {
     invariant approach.frame == found.size and approach == played(level, no_jump, found.size)
+    decreases level.chance_left(approach)
     invariant level.is_in_step(approach) and approach.takeoff is none
     invariant if approach.frames_off_ledge == 0 {
       approach.body.height == 0
@@ -106,11 +112,15 @@ pub fn outcomes(level: Level, press: Press) -> List<Outcome> {
 
 fn finish(level: Level, start: Run, attempt: Attempt) -> Outcome {
   proved require start.frame >= 0 and start == played(level, attempt, start.frame)
+  proved require level.is_in_step(start)
   claim ends_in(level, attempt, result)
+  claim terminates
 
   var run = start
   loop {
     invariant run.frame >= 0 and run == played(level, attempt, run.frame)
+    invariant level.is_in_step(run)
+    decreases (level.chance_left(run), run.speed_left(), level.height_left(run))
 
     if run.outcome is some(outcome) { return outcome }
     run = level.advance(run, attempt.is_down(run.frame))

@@ -1,14 +1,45 @@
 // What the page says about a takeoff window, and about one attempt.
 import ./course { Outcome }
 import ./run { Level, Run }
+import ./takeoffs
 import ./wording
 
 // Neighboring takeoff frames that all end the same way.
 pub data Stretch { first: Int, last: Int, outcome: Outcome }
 
+spec fn Stretch.frames(self) -> [Int] { range_list(@first, @last + 1) }
+
+// How many cells of a strip it covers.
+pub fn Stretch.size(self) -> Int {
+  claim if @first <= @last { result == @frames().size }
+
+  @last - @first + 1
+}
+
+spec fn Stretch.is_true_to(self, outcomes: [Outcome]) -> Bool {
+  0 <= @first <= @last < outcomes.size
+    and every frame in @first..=@last { outcomes[frame] == @outcome }
+}
+
+// Whether the stretches lie end to end over the frames before `end`, each with its frames' outcome.
+spec fn cover(found: [Stretch], outcomes: [Outcome], end: Int) -> Bool {
+  last = found.last() else return end == 0
+  last.last == end - 1
+    and last.is_true_to(outcomes)
+    and cover(found[..found.size - 1], outcomes, last.first)
+}
+
 pub fn stretches(outcomes: [Outcome]) -> List<Stretch> {
+  claim cover(result, outcomes, outcomes.size)
+
+  // None is split in two.
+  claim every i in 1..result.size { result[i - 1].outcome != result[i].outcome }
+
   var found = List<Stretch>()
   for frame, outcome in outcomes {
+    invariant cover(found, outcomes, frame)
+    invariant every i in 1..found.size { found[i - 1].outcome != found[i].outcome }
+
     if frame > 0 and outcomes[frame - 1] == outcome {
       found[found.size - 1].last = frame
     } else {
@@ -19,13 +50,37 @@ pub fn stretches(outcomes: [Outcome]) -> List<Stretch> {
   found
 }
 
+// The takeoff window, as the headline gives it.
+fn window_stretches(outcomes: [Outcome]) -> List<Stretch> {
+  claim result.flat_map(it => it.frames()) == takeoffs.window(outcomes)
+  claim every stretch in result { stretch.first <= stretch.last }
+
+  found = stretches(outcomes)
+  proof cover_the_window(found, outcomes, outcomes.size)
+  found.filter(it => it.outcome == :cleared)
+}
+
+proof fn cover_the_window(found: [Stretch], outcomes: [Outcome], end: Int) {
+  require cover(found, outcomes, end)
+  claim every stretch in found { stretch.first <= stretch.last }
+  claim found.filter(it => it.outcome == :cleared).flat_map(it => it.frames())
+    == range_list(0, end).filter(frame => outcomes[frame] == :cleared)
+
+  if found.last() is some(last) {
+    cover_the_window(found[..found.size - 1], outcomes, last.first)
+    range_list_join(0, last.first, end)
+    prove last.frames().filter(frame => outcomes[frame] == :cleared)
+      == if last.outcome == :cleared { last.frames() } else { [] }
+  }
+}
+
 // The frames that succeed, such as "frames 3 to 5 and 9".
 pub fn window_frames(outcomes: [Outcome]) -> Text {
-  ranges = stretches(outcomes).filter(it => it.outcome == :cleared).map(it => {
+  ranges = window_stretches(outcomes).map(it => {
     if it.first == it.last { "{it.first}" } else { "{it.first} to {it.last}" }
   })
 
-  noun = if outcomes.count(it => it == :cleared) == 1 { "frame" } else { "frames" }
+  noun = if takeoffs.window(outcomes).size == 1 { "frame" } else { "frames" }
   "{noun} {ranges.join(" and ")}"
 }
 

@@ -52,10 +52,7 @@ view Strip(kind: Jump) {
     </button>
     <div class="cells" class.ruled={@outcomes.size <= most_ruled_cells}>
       for stretch in report.stretches(@outcomes) key stretch.first {
-        <span
-          class={stretch.outcome.name}
-          style.flex-grow={stretch.last - stretch.first + 1}
-        ></span>
+        <span class={stretch.outcome.name} style.flex-grow={stretch.size()}></span>
       }
       if @is_shown and @marked_frame <= workbench.last_takeoff {
         <i class="cursor" style.--frame={@marked_frame}></i>

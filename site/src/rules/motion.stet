@@ -3,6 +3,7 @@
 // All of it is whole-number arithmetic, so nothing is rounded between the constants that the page
 // prints and the positions that it judges. Lengths are in ticks. A tile has 2000 × rate² of them,
 // which makes half a frame's worth of any constant a whole number.
+import ./flight
 
 pub table Order  | label: Str       | formula: Str {
   velocity_first | "Velocity first" | "v -= g·dt; y += v·dt"
@@ -106,9 +107,24 @@ pub fn Press.is_down(self, frames_since_takeoff: Int) -> Bool {
 pub data Arc { heights: List<Int> }
 
 pub fn Physics.arc(self, press: Press) -> Arc {
+  claim every frame, height in result.heights { height == flight.height(self, press, frame) }
+  claim flight.lands_on(self, press, result.heights.size - 1)
+  claim result.heights.max() == flight.peak(self, press)
+  claim terminates
+
   var body = @launch(Body {})
   var heights: List<Int> = [0]
   loop {
+    invariant heights.size >= 1 and body.height == heights[heights.size - 1] and body.height >= 0
+    invariant body.speed == flight.speed(self, press, heights.size - 1)
+    invariant every frame, height in heights { height == flight.height(self, press, frame) }
+    invariant every frame in 1..heights.size { flight.height(self, press, frame) > 0 }
+    invariant heights.max() is some(top)
+      and top + flight.rise_left(self, press, heights.size - 1, body.speed)
+        == flight.peak(self, press)
+      and (top == body.height or body.speed <= 0)
+    decreases (max(0, body.speed + 1), body.height)
+
     body = @step(body, press.is_down(heights.size - 1))
     heights.push(body.height)
     if body.height <= 0 { return Arc { heights } }

@@ -54,3 +54,79 @@ pub spec fn rise_left(physics: Physics, press: Press, frame: Int, upward: Int) -
 pub spec fn peak(physics: Physics, press: Press) -> Int {
   rise_left(physics, press, 0, speed(physics, press, 0))
 }
+
+// Whether a held jump is down by this frame. If it lands on that very frame, it's `depth` below the
+// ground.
+pub spec fn is_down_by(physics: Physics, frame: Int, depth: Int) -> Bool {
+  height(physics, :held, frame) <= -depth
+    or any earlier in 1..frame { height(physics, :held, earlier) <= 0 }
+}
+
+// A slower launch or more gravity on the way up never gives a higher jump. The falling gravity has
+// no say in that, and in a held jump nor has the gravity for letting go.
+pub proof fn peaks_no_higher(low: Physics, high: Physics, press: Press) {
+  require low.order == high.order, low.frame_rate == high.frame_rate
+  require low.constants.launch_speed <= high.constants.launch_speed
+  require low.constants.rise_gravity >= high.constants.rise_gravity
+  require press == :held or low.constants.release_gravity >= high.constants.release_gravity
+  claim peak(low, press) <= peak(high, press)
+
+  rises_no_further(low, high, press, 0, speed(low, press, 0), speed(high, press, 0))
+}
+
+proof fn rises_no_further(
+  low: Physics,
+  high: Physics,
+  press: Press,
+  frame: Int,
+  slower: Int,
+  faster: Int,
+) {
+  require low.order == high.order, slower <= faster
+  require low.constants.rise_gravity >= high.constants.rise_gravity
+  require press == :held or low.constants.release_gravity >= high.constants.release_gravity
+  claim rise_left(low, press, frame, slower) <= rise_left(high, press, frame, faster)
+  decreases max(0, slower)
+
+  if slower > 0 {
+    rises_no_further(
+      low,
+      high,
+      press,
+      frame + 1,
+      slower - 2 * gravity(low, press, frame, slower),
+      faster - 2 * gravity(high, press, frame, faster),
+    )
+  }
+}
+
+// More gravity on the way down never keeps a held jump up for longer.
+pub proof fn falls_no_slower(heavy: Physics, light: Physics, frame: Int, depth: Int) {
+  require rises_alike(heavy, light), heavy.constants.fall_gravity >= light.constants.fall_gravity
+  claim if is_down_by(light, frame, depth) { is_down_by(heavy, frame, depth) }
+
+  is_no_higher_on(heavy, light, frame)
+  prove every earlier in 1..frame {
+    height(heavy, :held, earlier) <= height(light, :held, earlier)
+  } by {
+    is_no_higher_on(heavy, light, earlier)
+  }
+}
+
+pub spec fn rises_alike(one: Physics, other: Physics) -> Bool {
+  one.order == other.order
+    and one.frame_rate == other.frame_rate
+    and one.constants.launch_speed == other.constants.launch_speed
+    and one.constants.rise_gravity == other.constants.rise_gravity
+}
+
+proof fn is_no_higher_on(heavy: Physics, light: Physics, frame: Int) {
+  require rises_alike(heavy, light), heavy.constants.fall_gravity >= light.constants.fall_gravity
+  claim height(heavy, :held, frame) <= height(light, :held, frame)
+  claim speed(heavy, :held, frame) <= speed(light, :held, frame)
+  claim if speed(light, :held, frame) > 0 {
+    speed(heavy, :held, frame) == speed(light, :held, frame)
+  }
+
+  if frame > 0 { is_no_higher_on(heavy, light, frame - 1) }
+}

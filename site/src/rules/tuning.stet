@@ -1,13 +1,18 @@
 // Chooses the constants for a design, either from the textbook or corrected for the game's frames.
 import ./design { Design }
+import ./flight
 import ./ideal { Ideal, hardest_release }
-import ./motion { Constant, Physics, Press }
+import ./motion { Constant, Constants, Physics, Press }
+
+part proofs/tuning
 
 // The correction passes each goal by this many thousandths of a tile. A jump that met its goal
 // exactly could go either way in a real game, whose floats are rounded.
 const margin = 1
 
 pub fn textbook(design: Design) -> Physics {
+  claim result.order == design.order and result.frame_rate == design.frame_rate
+
   Physics {
     constants: Ideal(design).constants(),
     order: design.order,
@@ -18,46 +23,113 @@ pub fn textbook(design: Design) -> Physics {
 // Keeps the textbook's rise gravity, and tunes the other three constants against the stepped jump.
 // Each has one goal, which the constants that are tuned after it can't disturb.
 pub fn corrected(design: Design) -> Physics {
+  spec start = textbook(design).constants
+  claim result.order == design.order and result.frame_rate == design.frame_rate
+  claim result.constants.rise_gravity == start.rise_gravity
+  claim has_gentlest_launch(result, design.height * 10, 2 * start.launch_speed)
+  claim has_gentlest_fall(result, design.air_frames(), 16 * start.fall_gravity)
+  claim has_hardest_release(result, design.tap(), design.height * design.tap_height / 10)
+
   var physics = textbook(design)
   physics.constants.launch_speed = launch_speed_for(physics, design.height * 10)
+  spec launched = physics
   physics.constants.fall_gravity = fall_gravity_for(physics, design.air_frames())
+  spec timed = physics
   physics.constants.release_gravity =
     release_gravity_for(physics, design.tap(), design.height * design.tap_height / 10)
 
+  proof launch_is_gentlest(launched, physics, design.height * 10, 2 * start.launch_speed)
+  proof fall_is_gentlest(timed, physics, design.air_frames(), 16 * start.fall_gravity)
+  proof release_is_hardest(physics, design.tap(), design.height * design.tap_height / 10)
   physics
+}
+
+// No slower launch passes the height. This one does, unless it's the fastest that may be tried.
+spec fn has_gentlest_launch(physics: Physics, height: Int, fastest: Int) -> Bool {
+  speed = physics.constants.launch_speed
+  speed <= fastest
+    and (speed == fastest or passes(physics, :held, height))
+    and every slower: Constant {
+      slower >= speed or not passes(with_launch(physics, slower), :held, height)
+    }
+}
+
+// No gentler fall is down in time. This one is, unless it's the hardest that may be tried.
+spec fn has_gentlest_fall(physics: Physics, air_frames: Int, hardest: Int) -> Bool {
+  gravity = physics.constants.fall_gravity
+  gravity <= hardest
+    and (gravity == hardest or is_in_time(physics, air_frames))
+    and every gentler: Constant {
+      gentler >= gravity or not is_in_time(with_fall(physics, gentler), air_frames)
+    }
+}
+
+// Letting go multiplies gravity by 1 to 10, and no harder release in that range passes the height.
+// This one does, unless it leaves gravity as it is.
+spec fn has_hardest_release(physics: Physics, tap: Press, height: Int) -> Bool {
+  (rise, gravity) = (physics.constants.rise_gravity, physics.constants.release_gravity)
+  rise <= gravity <= 10 * rise
+    and (gravity == rise or passes(physics, tap, height))
+    and every harder: Constant {
+      not (gravity < harder <= 10 * rise and passes(with_release(physics, harder), tap, height))
+    }
+}
+
+fn with_launch(physics: Physics, launch_speed: Constant) -> Physics {
+  Physics { ..physics, constants: Constants { ..physics.constants, launch_speed } }
+}
+
+fn with_fall(physics: Physics, fall_gravity: Constant) -> Physics {
+  Physics { ..physics, constants: Constants { ..physics.constants, fall_gravity } }
+}
+
+fn with_release(physics: Physics, release_gravity: Constant) -> Physics {
+  Physics { ..physics, constants: Constants { ..physics.constants, release_gravity } }
+}
+
+// Whether a jump passes a height, in thousandths of a tile, by the margin.
+spec fn passes(physics: Physics, press: Press, height: Int) -> Bool {
+  flight.peak(physics, press) * 1000 >= (height + margin) * physics.tile()
+}
+
+spec fn margin_ticks(physics: Physics) -> Int { margin * physics.tile() / 1000 }
+
+spec fn is_in_time(physics: Physics, air_frames: Int) -> Bool {
+  flight.is_down_by(physics, air_frames, margin_ticks(physics))
 }
 
 // The gentlest launch that reaches the height.
 fn launch_speed_for(physics: Physics, height: Int) -> Constant {
+  claim is_launch_found(with_launch(physics, result), height, 2 * physics.constants.launch_speed)
+
   lowest(1, 2 * physics.constants.launch_speed, speed => {
-    var trial = physics
-    trial.constants.launch_speed = speed
-    trial.arc(:held).peak() >= physics.ticks(height + margin)
+    with_launch(physics, speed).arc(:held).peak() >= physics.ticks(height + margin)
   })
 }
 
 // The gentlest fall that's back on the ground in time.
 fn fall_gravity_for(physics: Physics, air_frames: Int) -> Constant {
+  proved require air_frames >= 1
+  claim is_fall_found(with_fall(physics, result), air_frames, 16 * physics.constants.fall_gravity)
+
   lowest(1, 16 * physics.constants.fall_gravity, gravity => {
-    var trial = physics
-    trial.constants.fall_gravity = gravity
-    height = trial.arc(:held).heights.get(air_frames) else return true
+    height = with_fall(physics, gravity).arc(:held).heights.get(air_frames) else return true
     height <= -physics.ticks(margin)
   })
 }
 
 // The hardest release that still lets a tap reach the height.
 fn release_gravity_for(physics: Physics, tap: Press, height: Int) -> Constant {
+  claim is_release_found(with_release(physics, result), tap, height)
+
   gentlest = physics.constants.rise_gravity
   lowest(gentlest, hardest_release * gentlest, gravity => {
-    var trial = physics
-    trial.constants.release_gravity = gravity + 1
-    trial.arc(tap).peak() < physics.ticks(height + margin)
+    with_release(physics, gravity + 1).arc(tap).peak() < physics.ticks(height + margin)
   })
 }
 
 // The lowest constant from `low` that's enough, or else `high`. If one is enough, so must be all
-// those above it.
+// those above it, which proofs/tuning.stet proves of each search.
 fn lowest(low: Constant, high: Int, is_enough: fn(Constant) -> Bool) -> Constant {
   low + (high - low).partition_point(extra => not is_enough(low + extra))
 }

@@ -15,11 +15,23 @@ pub type Ideal {
 }
 
 pub fn Ideal.new(design: Design) -> Ideal {
+  // The held curve peaks at v²/2g, after v/g seconds, and falls back in the time that's left.
+  spec wanted = F64(design.height) / 100.0
+  spec fall_time = F64(design.duration) / 100.0 - result.launch_speed / result.rise_gravity
+  claim (result.launch_speed * result.launch_speed / (2.0 * result.rise_gravity) - wanted).abs()
+    <= 1e-9
+  claim fall_time > 0.0
+    and (result.fall_gravity * fall_time * fall_time / 2.0 - wanted).abs() <= 1e-9
+  claim (result.fall_gravity - result.rise_gravity * F64(design.fall) / 100.0).abs() <= 1e-9
+  claim 0.5 <= result.launch_speed <= 140.0 and 0.5 <= result.rise_gravity <= 900.0
+
   height = design.number(:height)
   frame_rate = design.number(:frame_rate)
 
   // Falling the same height with k times the gravity takes 1/√k of the time.
   rise_time = design.number(:duration) / (1.0 + 1.0 / design.number(:fall).sqrt())
+  prove 0.149 <= rise_time <= 1.34
+  prove 0.5 <= height <= 10.0
   launch_speed = 2.0 * height / rise_time
   rise_gravity = launch_speed / rise_time
 
@@ -40,7 +52,17 @@ pub fn Ideal.new(design: Design) -> Ideal {
 
 fn to_constant(number: F64) -> Constant { (number * 1000.0).round().to_int_clamped(1) }
 
+// Whether a constant is the number to the nearest thousandth, for a number of any ordinary size.
+spec fn is_rounded(constant: Constant, number: F64) -> Bool {
+  if 0.001 <= number <= 1e6 { (F64(constant) - number * 1000.0).abs() <= 0.5001 } else { true }
+}
+
 pub fn Ideal.constants(self) -> Constants {
+  claim is_rounded(result.launch_speed, @launch_speed)
+  claim is_rounded(result.rise_gravity, @rise_gravity)
+  claim is_rounded(result.fall_gravity, @fall_gravity)
+  claim is_rounded(result.release_gravity, @release_gravity)
+
   Constants {
     launch_speed: to_constant(@launch_speed),
     rise_gravity: to_constant(@rise_gravity),

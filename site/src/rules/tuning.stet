@@ -11,6 +11,7 @@ part proofs/tuning
 const margin = 1
 
 pub fn textbook(design: Design) -> Physics {
+  claim result.constants == Ideal(design).constants()
   claim result.order == design.order and result.frame_rate == design.frame_rate
 
   Physics {

@@ -2,6 +2,8 @@
 // numbers that can't overflow, so that claims can compare constants that the page never tried.
 import ./motion { Order, Physics, Press }
 
+part proofs/flight
+
 spec fn gravity(physics: Physics, press: Press, frame: Int, speed: Int) -> Int {
   if speed <= 0 { return physics.constants.fall_gravity }
   if press is :tapped(frames) and frame >= frames { return physics.constants.release_gravity }

@@ -3,6 +3,8 @@
 import ./design { Design }
 import ./motion { Constant, Constants, Press }
 
+part proofs/ideal
+
 // Letting go multiplies gravity by no more than this, however low a tap was asked for.
 pub const hardest_release = 10
 
@@ -23,7 +25,13 @@ pub fn Ideal.new(design: Design) -> Ideal {
   claim fall_time > 0.0
     and (result.fall_gravity * fall_time * fall_time / 2.0 - wanted).abs() <= 1e-9
   claim (result.fall_gravity - result.rise_gravity * F64(design.fall) / 100.0).abs() <= 1e-9
-  claim 0.5 <= result.launch_speed <= 140.0 and 0.5 <= result.rise_gravity <= 900.0
+  claim is_in_bounds(
+    result.launch_speed,
+    result.rise_gravity,
+    result.fall_gravity,
+    wanted,
+    F64(design.duration) / 100.0,
+  )
 
   height = design.number(:height)
   frame_rate = design.number(:frame_rate)
@@ -34,6 +42,7 @@ pub fn Ideal.new(design: Design) -> Ideal {
   prove 0.5 <= height <= 10.0
   launch_speed = 2.0 * height / rise_time
   rise_gravity = launch_speed / rise_time
+  proof formulas_are_in_bounds(height, design.number(:duration), design.number(:fall))
 
   // After a tap, gravity has to use up the speed that's left within the height that's left.
   speed_left = max(0.0, launch_speed - rise_gravity * F64(design.tap_frames()) / frame_rate)

@@ -11,9 +11,10 @@ part proofs/tuning
 const margin = 1
 
 pub fn textbook(design: Design) -> Physics {
-  claim result.constants == Ideal(design).constants()
+  claim result.constants == Ideal(design).constants() and ideal.suits(result.constants, design)
   claim result.order == design.order and result.frame_rate == design.frame_rate
 
+  proof ideal.suits_its_design(design)
   Physics {
     constants: Ideal(design).constants(),
     order: design.order,
@@ -24,6 +25,9 @@ pub fn textbook(design: Design) -> Physics {
 // Keeps the textbook's rise gravity, and tunes the other three constants against the stepped jump.
 // Each has one goal, which the constants that are tuned after it can't disturb.
 pub fn corrected(design: Design) -> Physics {
+  claim is_on_height(result, design) and is_tap_high_enough(result, design)
+
+  // Each search finds the best constant in its range.
   spec start = textbook(design).constants
   claim result.order == design.order and result.frame_rate == design.frame_rate
   claim result.constants.rise_gravity == start.rise_gravity
@@ -42,7 +46,22 @@ pub fn corrected(design: Design) -> Physics {
   proof launch_is_gentlest(launched, physics, design.height * 10, 2 * start.launch_speed)
   proof fall_is_gentlest(timed, physics, design.air_frames(), 16 * start.fall_gravity)
   proof release_is_hardest(physics, design.tap(), design.height * design.tap_height / 10)
+  proof meets_its_height(design, start, physics)
+  proof meets_its_tap(design, physics)
   physics
+}
+
+// The held jump passes the height that was asked for, by less than 0.003 tiles.
+spec fn is_on_height(physics: Physics, design: Design) -> Bool {
+  excess = flight.peak(physics, :held) * 1000 - design.height * 10 * physics.tile()
+  0 < excess < 3 * physics.tile()
+}
+
+// A tap passes its share of that height, and never goes higher than a held jump.
+spec fn is_tap_high_enough(physics: Physics, design: Design) -> Bool {
+  peak = flight.peak(physics, design.tap())
+  peak * 10_000 > design.height * design.tap_height * physics.tile()
+    and peak <= flight.peak(physics, :held)
 }
 
 // No slower launch passes the height. This one does, unless it's the fastest that may be tried.

@@ -70,3 +70,57 @@ proof fn release_is_hardest(tuned: Physics, tap: Press, height: Int) {
     flight.peaks_no_higher(with_release(tuned, harder), with_release(tuned, gravity + 1), tap)
   }
 }
+
+// The fastest launch that's tried is fast enough, and a thousandth more speed adds little height.
+proof fn meets_its_height(design: Design, start: Constants, tuned: Physics) {
+  require ideal.suits(start, design), tuned.constants.rise_gravity == start.rise_gravity
+  require tuned.frame_rate == design.frame_rate
+  require has_gentlest_launch(tuned, design.height * 10, 2 * start.launch_speed)
+  claim passes(tuned, :held, design.height * 10) and is_on_height(tuned, design)
+
+  (height, rate) = (design.height * 10, design.frame_rate)
+  (launch, rise) = (tuned.constants.launch_speed, start.rise_gravity)
+  prove rise >= height
+  if launch == 2 * start.launch_speed {
+    prove launch * launch >= 4 * rise * height and 5 * launch >= rise
+    is_fast_enough(tuned, height)
+  }
+
+  // The rise lasts two seconds at most.
+  if launch > 2 * rise { is_fast_enough(with_launch(tuned, 2 * rise), height) }
+  prove launch <= 2 * rise
+
+  slower = with_launch(tuned, max(1, launch - 1))
+  flight.rises_little_further(slower, tuned, 0, 2 * rate * (launch - 1), 2 * rate, 2 * rate)
+}
+
+proof fn is_fast_enough(physics: Physics, height: Int) {
+  spec (launch, rise) = (physics.constants.launch_speed, physics.constants.rise_gravity)
+
+  require physics.frame_rate >= 20, height >= 500
+  require launch * launch >= 4 * rise * height, 5 * launch >= rise
+
+  claim passes(physics, :held, height)
+
+  rate = physics.frame_rate
+  flight.peaks_near_curve(physics)
+  prove 4 * rise <= rate * launch
+  prove 4 * rise * flight.peak(physics, :held) >= 3 * rate * rate * launch * launch
+  prove 3 * rate * rate * launch * launch >= 12 * rate * rate * rise * height
+  prove flight.peak(physics, :held) >= 3 * rate * rate * height
+}
+
+proof fn meets_its_tap(design: Design, tuned: Physics) {
+  spec goal = design.height * design.tap_height / 10
+
+  require passes(tuned, :held, design.height * 10), has_hardest_release(tuned, design.tap(), goal)
+
+  claim is_tap_high_enough(tuned, design)
+
+  plain = with_release(tuned, tuned.constants.rise_gravity)
+  flight.peaks_no_higher(tuned, plain, design.tap())
+  flight.rises_as_if_held(plain, design.tap(), 0, flight.speed(plain, :held, 0))
+  flight.peaks_no_higher(plain, tuned, :held)
+  prove goal <= design.height * 10
+  prove passes(tuned, design.tap(), goal)
+}

@@ -1,0 +1,82 @@
+part of flight
+
+// How a held jump's frames compare with a parabola.
+
+// An update order moves the hero as if its speed were this many half frames out of date.
+pub spec fn lag(order: Order) -> Int {
+  match order {
+    :velocity_first => 1
+    :position_first => -1
+    :averaged => 0
+  }
+}
+
+// The launch speed of the parabola that the rising frames lie on.
+pub spec fn curve_speed(physics: Physics) -> Int {
+  speed(physics, :held, 0) - lag(physics.order) * physics.constants.rise_gravity
+}
+
+pub proof fn peaks_near_curve(physics: Physics) {
+  spec (launch, pull) = (curve_speed(physics), physics.constants.rise_gravity)
+  claim launch * launch - pull * pull <= 4 * pull * peak(physics, :held) <= launch * launch
+
+  rises_near_curve(physics, 0, speed(physics, :held, 0))
+}
+
+proof fn rises_near_curve(physics: Physics, frame: Int, upward: Int) {
+  require upward > 0
+
+  spec pull = physics.constants.rise_gravity
+  spec launch = upward - lag(physics.order) * pull
+  claim launch * launch - pull * pull
+    <= 4 * pull * rise_left(physics, :held, frame, upward)
+    <= launch * launch
+
+  decreases upward
+
+  rise = rise_left(physics, :held, frame, upward)
+  if upward > 2 * pull {
+    rises_near_curve(physics, frame + 1, upward - 2 * pull)
+    prove rise == launch - pull + rise_left(physics, :held, frame + 1, upward - 2 * pull)
+  } else {
+    prove rise == max(0, launch - pull)
+  }
+}
+
+// A little more speed adds no more than itself on each frame of the rise.
+pub proof fn rises_little_further(
+  slow: Physics,
+  fast: Physics,
+  frame: Int,
+  upward: Int,
+  extra: Int,
+  frames: Int,
+) {
+  require slow.order == fast.order, slow.constants.rise_gravity == fast.constants.rise_gravity
+  require extra >= 0, frames >= 0, upward + extra <= 2 * fast.constants.rise_gravity * frames
+  claim rise_left(fast, :held, frame, upward + extra)
+    <= rise_left(slow, :held, frame, upward) + extra * frames
+  decreases frames
+
+  if upward + extra > 0 {
+    rises_little_further(
+      slow,
+      fast,
+      frame + 1,
+      upward - 2 * fast.constants.rise_gravity,
+      extra,
+      frames - 1,
+    )
+  }
+}
+
+// If letting go changes nothing, a tap is a held jump.
+pub proof fn rises_as_if_held(physics: Physics, press: Press, frame: Int, upward: Int) {
+  require physics.constants.release_gravity == physics.constants.rise_gravity
+  claim rise_left(physics, press, frame, upward) == rise_left(physics, :held, frame, upward)
+  decreases max(0, upward)
+
+  if upward > 0 {
+    rises_as_if_held(physics, press, frame + 1, upward - 2 * physics.constants.rise_gravity)
+  }
+}

@@ -4,6 +4,7 @@ import ./flight
 import ./ideal { Ideal, hardest_release }
 import ./motion { Constant, Constants, Physics, Press }
 
+part proofs/landing
 part proofs/tuning
 
 // The correction passes each goal by this many thousandths of a tile. A jump that met its goal
@@ -26,6 +27,7 @@ pub fn textbook(design: Design) -> Physics {
 // Each has one goal, which the constants that are tuned after it can't disturb.
 pub fn corrected(design: Design) -> Physics {
   claim is_on_height(result, design) and is_tap_high_enough(result, design)
+  claim flight.lands_on(result, :held, design.air_frames())
 
   // Each search finds the best constant in its range.
   spec start = textbook(design).constants
@@ -48,6 +50,7 @@ pub fn corrected(design: Design) -> Physics {
   proof release_is_hardest(physics, design.tap(), design.height * design.tap_height / 10)
   proof meets_its_height(design, start, physics)
   proof meets_its_tap(design, physics)
+  proof lands_on_time(design, start, physics)
   physics
 }
 

@@ -80,3 +80,58 @@ pub proof fn rises_as_if_held(physics: Physics, press: Press, frame: Int, upward
     rises_as_if_held(physics, press, frame + 1, upward - 2 * physics.constants.rise_gravity)
   }
 }
+
+// How many frames begin with the hero on its way up.
+pub spec fn rise_frames(physics: Physics) -> Int {
+  spec step = 2 * physics.constants.rise_gravity
+  claim result >= 1 and step * (result - 1) < speed(physics, :held, 0) <= step * result
+
+  speed(physics, :held, 0).ceil_div(2 * physics.constants.rise_gravity)
+}
+
+// Each frame is on the parabola, less what the extra gravity has done since the rise ended.
+pub proof fn follows_curve(physics: Physics, frame: Int) {
+  require frame >= 0
+
+  spec pull = physics.constants.rise_gravity
+  spec extra = physics.constants.fall_gravity - pull
+  spec falling = max(0, frame - rise_frames(physics))
+  claim speed(physics, :held, frame)
+    == speed(physics, :held, 0) - 2 * pull * frame - 2 * extra * falling
+  claim height(physics, :held, frame)
+    == frame * (curve_speed(physics) - pull * frame)
+      - extra * falling * (falling + lag(physics.order))
+
+  if frame > 0 {
+    follows_curve(physics, frame - 1)
+    prove (speed(physics, :held, frame - 1) > 0) == (frame <= rise_frames(physics))
+  }
+}
+
+pub proof fn stays_under_peak(physics: Physics, frame: Int) {
+  require frame >= 0
+  claim height(physics, :held, frame)
+      + rise_left(physics, :held, frame, speed(physics, :held, frame))
+    <= peak(physics, :held)
+
+  if frame > 0 { stays_under_peak(physics, frame - 1) }
+}
+
+// A jump never comes back up, so one that's in the air has been in the air all along.
+pub proof fn was_in_the_air(physics: Physics, frame: Int) {
+  require height(physics, :held, frame) > 0
+  claim every earlier in 1..=frame { height(physics, :held, earlier) > 0 }
+
+  if frame > 1 {
+    stays_down(physics, frame - 1)
+    was_in_the_air(physics, frame - 1)
+  }
+}
+
+proof fn stays_down(physics: Physics, frame: Int) {
+  require frame >= 1
+  claim height(physics, :held, frame) > 0
+    or height(physics, :held, frame + 1) < height(physics, :held, frame)
+
+  if frame > 1 { stays_down(physics, frame - 1) }
+}

@@ -1,0 +1,217 @@
+part of tuning
+
+// Why the corrected jump lands on just the frame that was asked for. The rise leaves time for the
+// hardest fall that's tried to get down, and a thousandth more gravity can't bring the landing
+// forward by a whole frame.
+
+proof fn lands_on_time(design: Design, start: Constants, tuned: Physics) {
+  require is_launched(design, start, tuned)
+  require has_gentlest_fall(tuned, design.air_frames(), 16 * start.fall_gravity)
+  claim flight.lands_on(tuned, :held, design.air_frames())
+
+  (frames, gravity) = (design.air_frames(), tuned.constants.fall_gravity)
+  prove margin_ticks(tuned) == 2 * tuned.frame_rate * tuned.frame_rate
+  rise_is_short_enough(design, start, tuned)
+  rise_is_long_enough(design, start, tuned)
+  if gravity == 16 * start.fall_gravity { hardest_fall_is_in_time(design, start, tuned) }
+
+  if gravity <= start.rise_gravity {
+    gentle_fall_is_not_early(tuned, frames)
+  } else {
+    gentlest_fall_is_not_early(tuned, frames)
+  }
+
+  flight.was_in_the_air(tuned, frames - 1)
+}
+
+// What's known once the launch speed has been tuned.
+spec fn is_launched(design: Design, start: Constants, tuned: Physics) -> Bool {
+  ideal.suits(start, design)
+    and tuned.constants.rise_gravity == start.rise_gravity
+    and tuned.frame_rate == design.frame_rate
+    and passes(tuned, :held, design.height * 10)
+    and is_on_height(tuned, design)
+}
+
+// How many times its gravity a fall of so many frames takes off the hero's height.
+spec fn drop(physics: Physics, falling: Int) -> Int {
+  falling * (falling + flight.lag(physics.order))
+}
+
+// The rise takes little more than two thirds of the frames.
+proof fn rise_is_short_enough(design: Design, start: Constants, tuned: Physics) {
+  require is_launched(design, start, tuned)
+
+  spec frames = design.air_frames()
+  spec falling = frames - flight.rise_frames(tuned)
+  claim falling >= 1 and (2 * frames + 1) * (2 * frames + 1) <= 252 * drop(tuned, falling)
+
+  (rise, launch, peak) = (start.rise_gravity, flight.curve_speed(tuned), flight.peak(tuned, :held))
+  (span, area) = (2 * frames + 1, design.height * design.frame_rate * design.frame_rate)
+  prove 600 <= design.duration * design.frame_rate <= 50 * span and frames >= 6
+  in_frames(rise, 449_000, design.height, design.duration, design.frame_rate, span)
+  prove 100 * peak <= 2012 * area
+  prove 100_000 * peak <= 11_203 * rise * span * span
+  flight.peaks_near_curve(tuned)
+  bounds_the_launch(launch, rise, peak, frames)
+  prove 200 * (flight.rise_frames(tuned) - 1) - 100 * flight.lag(tuned.order) < 134 * frames + 75
+  leaves_a_fall(frames, falling, flight.lag(tuned.order))
+}
+
+// Turns a bound in hundredths of a second into one in half frames.
+proof fn in_frames(gravity: Int, factor: Int, height: Int, time: Int, rate: Int, span: Int) {
+  require gravity >= 0, factor * height <= gravity * time * time, 0 <= time * rate <= 50 * span
+  claim factor * height * rate * rate <= 2500 * gravity * span * span
+
+  mul_monotonic(factor * height, gravity * time * time, rate * rate)
+  mul_monotonic(time * rate * time * rate, 2500 * span * span, gravity)
+}
+
+proof fn bounds_the_launch(launch: Int, rise: Int, peak: Int, frames: Int) {
+  require rise >= 1, frames >= 6, launch * launch - rise * rise <= 4 * rise * peak
+  require 100_000 * peak <= 11_203 * rise * (2 * frames + 1) * (2 * frames + 1)
+  claim 100 * launch < rise * (134 * frames + 75)
+
+  (span, limit) = (2 * frames + 1, 134 * frames + 75)
+  prove 100_000 + 44_812 * span * span < 10 * limit * limit
+  mul_monotonic(100_000 * peak, 11_203 * rise * span * span, rise)
+  mul_monotonic(100_001 + 44_812 * span * span, 10 * limit * limit, rise * rise)
+  prove (100 * launch) * (100 * launch) < (rise * limit) * (rise * limit)
+}
+
+proof fn leaves_a_fall(frames: Int, falling: Int, lag: Int) {
+  require frames >= 6, -1 <= lag <= 1, 66 * frames < 200 * falling + 275 + 100 * lag
+  claim falling >= 1 and (2 * frames + 1) * (2 * frames + 1) <= 252 * falling * (falling + lag)
+
+  (span, limit) = (33 * (2 * frames + 1), 200 * falling + 308 + 100 * lag)
+  prove span * span <= limit * limit
+  prove limit * limit <= 1089 * 252 * falling * (falling + lag) by { cases lag }
+}
+
+// The rise takes about half of the frames or more, and ends near the peak.
+proof fn rise_is_long_enough(design: Design, start: Constants, tuned: Physics) {
+  require is_launched(design, start, tuned)
+
+  spec (frames, rate) = (design.air_frames(), design.frame_rate)
+  claim flight.curve_speed(tuned) > start.rise_gravity * (frames - 1)
+  claim frames - flight.rise_frames(tuned) <= rate
+  claim flight.height(tuned, :held, flight.rise_frames(tuned)) >= 750 * rate * rate
+
+  (rise, launch, peak) = (start.rise_gravity, flight.curve_speed(tuned), flight.peak(tuned, :held))
+  length = design.duration * rate
+  prove peak >= (20 * design.height + 2) * rate * rate
+  mul_monotonic(
+    rise * design.duration * design.duration,
+    800_000 * design.height + 80_000,
+    rate * rate,
+  )
+  prove rise * length * length <= 40_000 * peak
+  flight.peaks_near_curve(tuned)
+  prove 600 <= length and 100 * frames - 50 <= length and frames <= 2 * rate
+  prove 9 * rise <= peak
+  mul_monotonic(rise * length * length, 40_000 * peak, rise)
+  prove (rise * length) * (rise * length) <= (100 * launch) * (100 * launch)
+  take_roots(rise * length, 100 * launch)
+  prove rise * (2 * frames - 1) <= 2 * launch
+  prove 2 * flight.rise_frames(tuned) >= frames - 1
+  prove peak >= 1000 * rate * rate
+  ends_rise_near_peak(tuned)
+}
+
+proof fn take_roots(small: Int, large: Int) {
+  require small * small <= large * large, small + large > 0
+  claim small <= large
+}
+
+proof fn ends_rise_near_peak(physics: Physics) {
+  spec (rise, rising) = (physics.constants.rise_gravity, flight.rise_frames(physics))
+  claim 4 * flight.height(physics, :held, rising) >= 4 * flight.peak(physics, :held) - 9 * rise
+
+  flight.follows_curve(physics, rising)
+  flight.peaks_near_curve(physics)
+  (launch, left) = (flight.curve_speed(physics), flight.curve_speed(physics) - 2 * rise * rising)
+  prove -3 * rise <= left <= rise
+  prove left * left <= 9 * rise * rise
+  prove 4 * rise * flight.height(physics, :held, rising) == launch * launch - left * left
+}
+
+// The fall, from the frame on which the rise ends.
+proof fn falls_from_rise(physics: Physics, falling: Int) {
+  require falling >= 0
+
+  spec rising = flight.rise_frames(physics)
+  claim flight.speed(physics, :held, rising) <= 0
+  claim flight.height(physics, :held, rising + falling)
+    == flight.height(physics, :held, rising)
+      + falling * flight.speed(physics, :held, rising)
+      - physics.constants.fall_gravity * drop(physics, falling)
+
+  flight.follows_curve(physics, rising)
+  flight.follows_curve(physics, rising + falling)
+}
+
+proof fn hardest_fall_is_in_time(design: Design, start: Constants, tuned: Physics) {
+  require is_launched(design, start, tuned), tuned.constants.fall_gravity == 16 * start.fall_gravity
+
+  spec (frames, rate) = (design.air_frames(), design.frame_rate)
+  claim flight.height(tuned, :held, frames) <= -2 * rate * rate
+
+  (rising, span, area) = (flight.rise_frames(tuned), 2 * frames + 1, design.height * rate * rate)
+  rise_is_short_enough(design, start, tuned)
+  in_frames(start.fall_gravity, 799_000, design.height, design.duration, rate, span)
+  mul_monotonic(span * span, 252 * drop(tuned, frames - rising), start.fall_gravity)
+  prove 100 * (flight.peak(tuned, :held) + 2 * rate * rate) <= 2016 * area
+  prove 100 * tuned.constants.fall_gravity * drop(tuned, frames - rising) >= 2016 * area
+  flight.stays_under_peak(tuned, rising)
+  falls_from_rise(tuned, frames - rising)
+}
+
+proof fn gentle_fall_is_not_early(physics: Physics, frames: Int) {
+  require physics.constants.fall_gravity <= physics.constants.rise_gravity, frames >= 2
+  require flight.curve_speed(physics) > physics.constants.rise_gravity * (frames - 1)
+  claim flight.height(physics, :held, frames - 1) > 0
+
+  flight.follows_curve(physics, frames - 1)
+  falling = max(0, frames - 1 - flight.rise_frames(physics))
+  prove drop(physics, falling) >= 0
+  mul_nonnegative(
+    physics.constants.rise_gravity - physics.constants.fall_gravity,
+    drop(physics, falling),
+  )
+  prove (frames - 1) * (flight.curve_speed(physics) - physics.constants.rise_gravity * (frames - 1))
+    > 0
+}
+
+// If this fall were down a frame early, one that's a thousandth gentler would be in time.
+proof fn gentlest_fall_is_not_early(physics: Physics, frames: Int) {
+  spec (gravity, rate, rising) =
+    (physics.constants.fall_gravity, physics.frame_rate, flight.rise_frames(physics))
+
+  require gravity >= 2, 20 <= rate <= 240, 1 <= frames - rising <= rate
+  require flight.height(physics, :held, rising) >= 750 * rate * rate
+  require flight.height(with_fall(physics, gravity - 1), :held, frames) > -2 * rate * rate
+
+  claim flight.height(physics, :held, frames - 1) > 0
+
+  (falling, gentler) = (frames - rising, with_fall(physics, gravity - 1))
+  flight.follows_curve(physics, frames)
+  flight.follows_curve(gentler, frames)
+  prove flight.height(gentler, :held, frames)
+    == flight.height(physics, :held, frames) + drop(physics, falling)
+  falls_from_rise(physics, falling)
+  falls_from_rise(physics, falling - 1)
+  last_step = flight.height(physics, :held, frames - 1) - flight.height(physics, :held, frames)
+  prove last_step
+    == gravity * (2 * falling - 1 + flight.lag(physics.order))
+      - flight.speed(physics, :held, rising)
+  mul_nonnegative(gravity, falling * (falling - 1))
+  prove falling * last_step
+    >= flight.height(physics, :held, rising) - flight.height(physics, :held, frames)
+  if flight.height(physics, :held, frames - 1) <= 0 {
+    prove last_step >= 0
+    prove rate * last_step >= 750 * rate * rate
+    prove last_step >= 750 * rate
+    prove drop(physics, falling) <= rate * (rate + 1)
+    prove 3 * rate * rate + rate <= 750 * rate
+  }
+}

@@ -2,6 +2,7 @@
 // checks that the hero is where the page says on every frame.
 import exec
 import /site/src/rules/design { Design }
+import /site/src/rules/link
 import /site/src/rules/motion { Order, Press }
 import /site/src/rules/presets { Preset }
 import /site/src/rules/snippet { Language, Target }
@@ -41,7 +42,7 @@ fn command(language: Language, code: Str, frames: Int, held_frames: Int) -> List
 }
 
 fn agrees(design: Design, target: Target, press: Press) -> Bool {
-  physics = tuning.corrected(design)
+  physics = if design.is_corrected { tuning.corrected(design) } else { tuning.textbook(design) }
   arc = physics.arc(press)
   pixels = design.number(:tile_size)
   var expected = arc.heights[1..].map(
@@ -58,16 +59,38 @@ fn agrees(design: Design, target: Target, press: Press) -> Bool {
     and printed.size.all_below(i => printed[i].is_near(expected[i], 1e-6))
 }
 
+// In the first three, the hero's speed comes to exactly zero at the top, where floats are a hair
+// off. In the last, it's left with the least speed that any design can have, so it's still rising.
+const close_calls: List<Text> = [
+  "duration~0.75~fall~4~frame_rate~120",
+  "duration~0.75~fall~4~frame_rate~240~tile_size~1",
+  "duration~0.75~fall~4~frame_rate~238~height~10~tile_size~256",
+  "height~0.6~duration~1.2~fall~3.2~frame_rate~239~tile_size~1",
+]
+
+fn designs() -> List<Design> {
+  var found = close_calls.map(settings => link.read(settings))
+  for preset in Preset.all {
+    for is_corrected in [false, true] {
+      var design = preset.applied_to(Design())
+      design.set_corrected(is_corrected)
+      found.push(design)
+    }
+  }
+
+  found
+}
+
 fn main() -> u8 {
   var failures = 0
-  for preset in Preset.all {
+  for start in designs() {
     for order in Order.all {
-      var design = preset.applied_to(Design())
+      var design = copy start
       design.set_order(order)
       for language in [Language.javascript, Language.python] {
-        for (is_y_down, press) in [(true, Press.held), (false, design.tap())] {
+        for (is_y_down, press) in [(true, Press.held), (false, design.tap()), (false, Press.held)] {
           if agrees(design, Target { language, is_y_down }, press) { continue }
-          Log.line("{language.name} differs for {preset.name}, {order.name}, y down: {is_y_down}")
+          Log.line("{language.name} differs for {link.write(design)}, y down: {is_y_down}")
           failures += 1
         }
       }

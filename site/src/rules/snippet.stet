@@ -10,6 +10,12 @@ pub table Language | label: Str   | file: Str | comment: Str | indent: Str | lin
   csharp           | "C#"         | "Jump.cs" | "//"         | "    "      | ";"
 }
 
+// A speed that the page finds to be exactly zero can be a hair either side of it in floats, which
+// may give the hero one more frame of rising gravity. So the code treats anything up to this as
+// zero. The least real speed is 0.001 tiles/s divided by the frame rate, which is four times as
+// much.
+const still_speed = "0.000001"
+
 pub data Target { language: Language, is_y_down: Bool }
 
 pub fn write(design: Design, physics: Physics, target: Target) -> Text {
@@ -37,9 +43,13 @@ fn declarations(design: Design, physics: Physics, language: Language) -> List<Te
     ("RELEASE_GRAVITY", constants.release_gravity),
   ]
 
-  [declare(language, "DT", "1.0 / {physics.frame_rate}.0")] + lengths.map(
-    ((name, value)) => declare(language, name, wording.thousandths(value * design.tile_size))
-  )
+  var lines: List<Text> = [declare(language, "DT", "1.0 / {physics.frame_rate}.0")]
+  for (name, value) in lengths {
+    lines.push(declare(language, name, wording.thousandths(value * design.tile_size)))
+  }
+
+  note = "{language.comment} Any less is just rounding."
+  lines + ["{declare(language, "STILL_SPEED", still_speed)} {note}"]
 }
 
 fn declare(language: Language, name: Str, value: Str) -> Text {
@@ -81,7 +91,7 @@ table signature(language: Language) -> Str {
 
 fn choose_gravity(target: Target) -> List<Text> {
   launch = if target.is_y_down { "hero.vy = -LAUNCH_SPEED" } else { "hero.vy = LAUNCH_SPEED" }
-  is_rising = if target.is_y_down { "hero.vy < 0" } else { "hero.vy > 0" }
+  is_rising = if target.is_y_down { "hero.vy < -STILL_SPEED" } else { "hero.vy > STILL_SPEED" }
   match target.language {
     :javascript | :csharp => [
       "if (jumps) {launch}",

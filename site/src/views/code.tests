@@ -19,12 +19,13 @@ test "the copied code has the constants in pixels, and the chosen update order" 
     const RISE_GRAVITY = 1600.000;
     const FALL_GRAVITY = 1600.000;
     const RELEASE_GRAVITY = 2880.000;
+    const STILL_SPEED = 0.000001; // Any less is just rounding.
 
     // Call this once a step. `jumps` is true on the step that a jump begins.
     function step(hero, jumps, held) \{
       if (jumps) hero.vy = -LAUNCH_SPEED;
       let gravity = FALL_GRAVITY;
-      if (hero.vy < 0) gravity = held ? RISE_GRAVITY : RELEASE_GRAVITY;
+      if (hero.vy < -STILL_SPEED) gravity = held ? RISE_GRAVITY : RELEASE_GRAVITY;
       hero.x += RUN_SPEED * DT;
       hero.vy += gravity * DT;
       hero.y += hero.vy * DT;

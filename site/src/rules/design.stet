@@ -89,6 +89,8 @@ pub fn Design.get(self, setting: Setting) -> Int {
 pub fn Design.set(edit self, setting: Setting, value: Int) {
   claim @get(setting) == if setting.allows(value) { value } else { old @get(setting) }
   claim every other: Setting { other == setting or @get(other) == (old self).get(other) }
+  claim @order == old @order and @is_corrected == old @is_corrected
+  claim @needs_full_footing == old @needs_full_footing
 
   if not setting.allows(value) { return }
   match setting {
@@ -108,11 +110,23 @@ pub fn Design.set(edit self, setting: Setting, value: Int) {
   }
 }
 
-pub fn Design.set_order(edit self, order: Order) { @order = order }
+pub fn Design.set_order(edit self, order: Order) {
+  claim self == Design { ..old self, order }
 
-pub fn Design.set_corrected(edit self, is_on: Bool) { @is_corrected = is_on }
+  @order = order
+}
 
-pub fn Design.set_full_footing(edit self, is_on: Bool) { @needs_full_footing = is_on }
+pub fn Design.set_corrected(edit self, is_on: Bool) {
+  claim self == Design { ..old self, is_corrected: is_on }
+
+  @is_corrected = is_on
+}
+
+pub fn Design.set_full_footing(edit self, is_on: Bool) {
+  claim self == Design { ..old self, needs_full_footing: is_on }
+
+  @needs_full_footing = is_on
+}
 
 pub fn Design.number(self, setting: Setting) -> F64 { setting.number(@get(setting)) }
 

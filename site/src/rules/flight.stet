@@ -35,6 +35,9 @@ pub spec fn height(physics: Physics, press: Press, frame: Int) -> Int {
     + climb(physics.order, before, gravity(physics, press, frame - 1, before))
 }
 
+// With too slow a launch, a jump's first step would go down, and through the floor.
+pub spec fn leaves_the_ground(physics: Physics) -> Bool { height(physics, :held, 1) > 0 }
+
 // Whether this is the first frame that's back at the ground or below it.
 pub spec fn lands_on(physics: Physics, press: Press, frame: Int) -> Bool {
   frame >= 1

@@ -28,3 +28,21 @@ test "a tap that outlasts the rise is a held jump" {
   design = design_with([(:duration, 30), (:tap_time, 300)])
   expect Ideal(design).peak(:tapped(design.tap_frames())).is_near(3.0, 1e-9)
 }
+
+test "the ideal tap has the height that was asked for, unless the hardest release can't stop it" (
+  sample: Sample,
+) {
+  design = sample.design()
+  ideal = Ideal(design)
+  excess = ideal.peak(design.tap()) - design.number(:height) * design.number(:tap_height) / 100.0
+  factor = ideal.release_gravity / ideal.rise_gravity
+  expect 1.0 - 1e-9 <= factor <= 10.0 + 1e-9
+  expect excess > -1e-9 and (excess < 1e-9 or factor.is_near(10.0, 1e-9))
+}
+
+test "letting go multiplies gravity by 10 at most, even where more would stop the tap in time" {
+  // This tap lets go at 1.08 tiles, with 1.92 to coast. Stopping at 1.2 would take 16 times the
+  // gravity.
+  design = design_with([(:duration, 75), (:fall, 400), (:tap_time, 100), (:tap_height, 40)])
+  expect Ideal(design).constants().release_gravity == 240_000
+}

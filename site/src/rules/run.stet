@@ -149,6 +149,14 @@ pub fn Level.advance(self, run: Run, is_down: Bool) -> Run {
 // Where a game would draw the hero's feet. A frame that sinks into the ground is put back on top of
 // it.
 pub fn Level.resting_height(self, run: Run) -> Int {
+  claim if run.outcome is some(:cleared | :toehold) { result == @course.ledge_top }
+  claim if run.outcome == :too_early { result == 0 }
+
+  // A hero that hits the side or clips the corner is never lifted onto the ledge.
+  claim if run.outcome is not some(:cleared | :toehold | :too_early) {
+    result == max(run.body.height, @course.pit_floor)
+  }
+
   match run.outcome {
     some(:cleared | :toehold) => @course.ledge_top
     some(:too_early) => 0

@@ -1,5 +1,6 @@
 // Tries a jump from every frame on which there can be one, and finds those that clear the gap.
 import ./course { Course, Outcome, Spot }
+import ./flight
 import ./motion { Press }
 import ./run { Level, Run }
 
@@ -40,6 +41,13 @@ pub fn trace_attempt(level: Level, attempt: Attempt) -> List<Run> {
   claim every frame, run in result { run.frame == frame and run.front == frame * level.stride }
   claim every run in result[..result.size - 1] { is_in_the_open(level.course, run.spot()) }
 
+  // Nor does it sink through the near ledge, with any constants that the page can give.
+  claim if flight.leaves_the_ground(level.physics) {
+    every run in result[..result.size - 1] {
+      not level.is_on_run_up(run.frame) or run.body.height >= 0
+    }
+  }
+
   // However it got there, a hero that clears the gap ends with its feet on the far ledge, and came
   // from above it.
   claim if result.last() is some(last) and last.outcome == :cleared {
@@ -55,6 +63,12 @@ pub fn trace_attempt(level: Level, attempt: Attempt) -> List<Run> {
   while run.outcome is none {
     invariant runs.size == run.frame + 1 and runs.last() == run and level.is_in_step(run)
     decreases (level.chance_left(run), run.speed_left(), level.height_left(run))
+    invariant if flight.leaves_the_ground(level.physics)
+        and run.outcome is none
+        and run.frames_off_ledge == 0 {
+      if run.takeoff is none { run.body.height == 0 } else { run.body.height > 0 }
+    }
+
     invariant every frame, earlier in runs { earlier == played(level, attempt, frame) }
 
     run = level.advance(run, attempt.is_down(run.frame))

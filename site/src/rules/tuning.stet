@@ -14,6 +14,7 @@ const margin = 1
 pub fn textbook(design: Design) -> Physics {
   claim result.constants == Ideal(design).constants() and ideal.suits(result.constants, design)
   claim result.order == design.order and result.frame_rate == design.frame_rate
+  claim flight.leaves_the_ground(result)
 
   proof ideal.suits_its_design(design)
   Physics {
@@ -27,7 +28,7 @@ pub fn textbook(design: Design) -> Physics {
 // Each has one goal, which the constants that are tuned after it can't disturb.
 pub fn corrected(design: Design) -> Physics {
   claim is_on_height(result, design) and is_tap_high_enough(result, design)
-  claim flight.lands_on(result, :held, design.air_frames())
+  claim flight.leaves_the_ground(result) and flight.lands_on(result, :held, design.air_frames())
 
   // Each search finds the best constant in its range.
   spec start = textbook(design).constants

@@ -37,6 +37,13 @@ test "the page says what each update order really does, and corrects it" {
   expect constants(tab)[0] == "12.000"
 }
 
+test "a jump that has the height but not the time isn't said to be as asked" {
+  // This rises for 4.2 frames and falls for 4.2, so it's first down on frame 9.
+  tab = open_tab("/?jump=height~2~duration~0.42~fall~1~frame_rate~20~averaged")
+  expect accuracy(tab)
+    == "At 20 fps, a held jump really goes 2 tiles high and lasts 9 frames. You asked for 2 tiles and 8 frames."
+}
+
 test "an entry that can't be used is explained, and changes nothing" {
   tab = open_tab("/")
   before = constants(tab)

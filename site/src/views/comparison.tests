@@ -42,6 +42,11 @@ test "a tap that can't be as low as was asked is pointed out" {
   expect text_of(tab, ".tap-limit").starts_with(
     "A tap of 1 frame can't stop as low as 0.5 tiles. Even corrected, it goes 0.88 tiles high."
   )
+
+  enter(tab, "Tap height", "43")
+  expect text_of(tab, ".tap-limit").contains("as low as 0.86 tiles")
+  enter(tab, "Tap height", "44")
+  expect text_of(tab, ".tap-limit") == ""
 }
 
 test "the ideal curve is on the same time scale as the frames" {

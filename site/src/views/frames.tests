@@ -26,3 +26,10 @@ test "in coyote time, the ideal height starts from below the ledge too" {
   tab.type("Held takeoff frame", "9")
   expect column(tab, 3) == "-0.250 | 0.500" and column(tab, 4) == "-0.250 | 0.625"
 }
+
+test "speeds are in tiles a second at any frame rate" {
+  tab = open_small_design()
+  tab.click("Show the numbers")
+  enter(tab, "Frame rate", "50")
+  expect column(tab, 5).starts_with("0.000 | 18.000 | 16.000 | ")
+}

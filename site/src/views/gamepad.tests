@@ -21,6 +21,20 @@ test "a held jump lands on just the frames that the window counts" {
   wait(1s)
   expect text_of(tab, ".caption b") == "You pressed on frame {frame}:"
   expect text_of(tab, ".score b") == if 5 <= frame <= 7 { "Landed 1 of 1" } else { "Landed 0 of 1" }
+  expect text_of(tab, ".pad span").starts_with(if 5 <= frame <= 7 { "Made it!" } else { "Missed" })
+}
+
+test "a toehold is a miss when the whole hero has to land" {
+  tab = open_small_design()
+  tab.click("The whole hero must land on the ledge")
+  tab.click("Try it yourself")
+  wait_for_frame(5)
+  tab.key_down("space")
+  wait(1s)
+  expect text_of(tab, ".caption")
+    .ends_with("of its width over the gap. That's 1 frame early for a held jump.")
+  expect text_of(tab, ".score b") == "Landed 0 of 1"
+    and text_of(tab, ".pad span").starts_with("Missed")
 }
 
 test "a miss says how far off it was, and the next press starts another turn" {

@@ -1,4 +1,12 @@
-import test_tabs { BrowserTab, css }
+import test_tabs { BrowserTab, css, open_tab }
+import ../rules/design { Design }
+import ../rules/link
+import ../rules/motion { Press }
+import ../rules/presets { Preset }
+import ../rules/report
+import ../rules/run { Level }
+import ../rules/takeoffs
+import ../rules/tuning
 import ../steps { enter, open_small_design, text_of }
 
 with test_tabs
@@ -28,8 +36,36 @@ test "the strips and the counts match the takeoffs worked by hand" {
   expect text_of(tab, ".size small") == "150 ms, fair"
   expect text_of(tab, ".key li") == "Lands | Too early | Clips the corner | Hits the side"
 
+  expect text_of(tab, ".key > span") == "Takeoff frames 0 to 7. Pick one to see it."
+
   enter(tab, "Ledge height", "0.5")
   expect text_of(tab, ".size b") == "4 frames | 2 frames"
+}
+
+// The small design has a tap of one frame, a hero of one tile and so on, which can hide a slip.
+test "the page shows what the proved rules give for each preset, with either set of constants" {
+  set_time_limit(120s)
+  tab = open_tab("/")
+  for preset in Preset.all {
+    for is_corrected in [false, true] {
+      var design = preset.applied_to(Design())
+      design.set_corrected(is_corrected)
+      design.set(:gap, design.gap / 2)
+      design.set(:ledge, 0)
+      tab.visit("/?jump={link.write(design)}")
+
+      physics = if is_corrected { tuning.corrected(design) } else { tuning.textbook(design) }
+      for (kind, press) in [("held", Press.held), ("tapped", design.tap())] {
+        outcomes = takeoffs.outcomes(Level(design, physics), press)
+        expect cells(tab, kind).join(" ") == outcomes.map(it => it.name).join(" ")
+        expect text_of(tab, ".{kind} .size b") == takeoffs.window(outcomes).size.with_noun("frame")
+        if press == :held {
+          expect text_of(tab, ".gap h2")
+            == "Cleared by a held jump on {report.window_frames(outcomes)}"
+        }
+      }
+    }
+  }
 }
 
 test "picking a takeoff says how it ends" {
@@ -45,6 +81,8 @@ test "picking a takeoff says how it ends" {
   tab.type("Held takeoff frame", "4")
   expect text_of(tab, ".caption")
     .starts_with("Held from frame 4: the hero clips the corner on frame 10.")
+  expect tab.attribute(css(".held input"), "aria-valuetext") == "Frame 4: Clips the corner"
+  expect tab.attribute(css(".tapped input"), "aria-valuetext") == "Frame 4: Hits the side"
 }
 
 test "a gap that's too wide has no window, and shows the last chance to jump" {
@@ -90,6 +128,15 @@ test "a ledge that only the corrected jump reaches says so" {
 
   // The corrected jump is above 1.8 tiles on its third, fourth and fifth frames.
   expect text_of(tab, ".gap h2") == "Cleared by a held jump on frames 5 to 6"
+}
+
+test "the correction isn't offered if it would only give a toehold" {
+  tab = open_small_design()
+  enter(tab, "Ledge height", "1.8")
+  enter(tab, "Hero width", "1.5")
+  expect text_of(tab, ".gap h2") == "Not cleared until you correct the constants"
+  tab.click("The whole hero must land on the ledge")
+  expect text_of(tab, ".gap h2") == "Not cleared on any frame, held or tapped"
 }
 
 test "a click anywhere in a cell picks that frame, and the mark moves onto it" {

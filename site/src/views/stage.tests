@@ -47,3 +47,16 @@ test "a jump in coyote time starts both of its arcs from where the hero has fall
   expect stage_points(tab, ".flight.held .steps", "d") == [(1.5, -0.25), (2.0, 0.5)]
   expect stage_points(tab, ".flight.held .ideal", "d").first() == (1.5, -0.25)
 }
+
+test "the hero's box and the ideal arc follow the width and the run speed" {
+  tab = open_small_design()
+  enter(tab, "Hero width", "0.6")
+  enter(tab, "Run speed", "5")
+  tab.type("Held takeoff frame", "12")
+  expect tab.attribute(css(".hero .body"), "width") == "0.6"
+  expect tab.attribute(css(".ghost-hero"), "width") == "0.6"
+
+  // From the edge, the hero runs for eight frames to the side of the far ledge.
+  expect stage_points(tab, ".flight.held .steps", "d").last() == (2.0, -1.0)
+  expect stage_points(tab, ".flight.held .ideal", "d").last() == (2.0, 0.0)
+}

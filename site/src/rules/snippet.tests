@@ -1,0 +1,38 @@
+// Nothing here can run GDScript or C#. So these tests turn each into the language that it's
+// nearest to, and compare that with the code that test/snippets.stet does run.
+import ./samples { Sample }
+import ./tuning
+
+fn code(design: Design, language: Language, is_y_down: Bool) -> Text {
+  write(design, tuning.textbook(design), Target { language, is_y_down })
+}
+
+test "the GDScript differs from the Python only in its keywords and tabs" (
+  sample: Sample,
+  is_y_down: Bool,
+) {
+  gdscript = code(sample.design(), :gdscript, is_y_down)
+  expect gdscript.lines().count(line => line.starts_with("const ")) == 7
+  expect gdscript.contains("\nfunc step(") and gdscript.contains("\n\tvar gravity = ")
+  expect gdscript
+      .replace("\nconst ", "\n")
+      .replace("\nfunc ", "\ndef ")
+      .replace("\tvar ", "\t")
+      .replace("\t", "    ")
+    == code(sample.design(), :python, is_y_down)
+}
+
+test "the C# differs from the JavaScript only in its types and indents" (
+  sample: Sample,
+  is_y_down: Bool,
+) {
+  csharp = code(sample.design(), :csharp, is_y_down)
+  expect csharp.lines().count(line => line.starts_with("const double ")) == 7
+  expect csharp.contains("\nvoid Step(") and csharp.contains("\n    double gravity = ")
+  expect csharp
+      .replace("const double ", "const ")
+      .replace("double gravity", "let gravity")
+      .replace("void Step(Hero hero, bool jumps, bool held)", "function step(hero, jumps, held)")
+      .replace("\n    ", "\n  ")
+    == code(sample.design(), :javascript, is_y_down)
+}

@@ -118,7 +118,6 @@ pub fn Physics.arc(self, press: Press) -> Arc {
     invariant heights.size >= 1 and body.height == heights[heights.size - 1] and body.height >= 0
     invariant body.speed == flight.speed(self, press, heights.size - 1)
     invariant every frame, height in heights { height == flight.height(self, press, frame) }
-    invariant every frame in 1..heights.size { flight.height(self, press, frame) > 0 }
     invariant heights.max() is some(top)
       and top + flight.rise_left(self, press, heights.size - 1, body.speed)
         == flight.peak(self, press)

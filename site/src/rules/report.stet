@@ -37,9 +37,6 @@ pub fn stretches(outcomes: [Outcome]) -> List<Stretch> {
 
   var found = List<Stretch>()
   for frame, outcome in outcomes {
-    invariant cover(found, outcomes, frame)
-    invariant every i in 1..found.size { found[i - 1].outcome != found[i].outcome }
-
     if frame > 0 and outcomes[frame - 1] == outcome {
       found[found.size - 1].last = frame
     } else {

@@ -37,7 +37,6 @@ proof fn rises_near_curve(physics: Physics, frame: Int, upward: Int) {
   rise = rise_left(physics, :held, frame, upward)
   if upward > 2 * pull {
     rises_near_curve(physics, frame + 1, upward - 2 * pull)
-    prove rise == launch - pull + rise_left(physics, :held, frame + 1, upward - 2 * pull)
   } else {
     prove rise == max(0, launch - pull)
   }

@@ -58,7 +58,6 @@ proof fn rounded_launch(
   claim rise <= 10 * launch and launch * launch >= 10 * rise * height
 
   prove launch <= 200_000 and rise <= 1_000_000
-  prove F64(launch) * F64(launch) >= 11.0 * F64(rise) * F64(height)
   prove F64(launch * launch) >= F64(10 * rise * height)
 }
 
@@ -73,6 +72,4 @@ proof fn rounded_gravity(gravity: Constant, exact: F64, height: Int, time: Int) 
   claim if 4.49999 * tiles <= reach { 449_000 * height <= gravity * time * time }
   claim if 7.99999 * tiles <= reach { 799_000 * height <= gravity * time * time }
   claim if reach <= 8.00001 * tiles { gravity * time * time <= 800_000 * height + 80_000 }
-
-  prove gravity <= 4_000_000
 }

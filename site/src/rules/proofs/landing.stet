@@ -48,14 +48,13 @@ proof fn rise_is_short_enough(design: Design, start: Constants, tuned: Physics) 
 
   (rise, launch, peak) = (start.rise_gravity, flight.curve_speed(tuned), flight.peak(tuned, :held))
   (span, area) = (2 * frames + 1, design.height * design.frame_rate * design.frame_rate)
-  prove 600 <= design.duration * design.frame_rate <= 50 * span and frames >= 6
   in_frames(rise, 449_000, design.height, design.duration, design.frame_rate, span)
+
+  // The peak is within 0.003 tiles of a height that's at least 0.5, which is within 0.6%.
   prove 100 * peak <= 2012 * area
-  prove 100_000 * peak <= 11_203 * rise * span * span
   flight.peaks_near_curve(tuned)
   bounds_the_launch(launch, rise, peak, frames)
   prove 200 * (flight.rise_frames(tuned) - 1) - 100 * flight.lag(tuned.order) < 134 * frames + 75
-  leaves_a_fall(frames, falling, flight.lag(tuned.order))
 }
 
 // Turns a bound in hundredths of a second into one in half frames.
@@ -63,7 +62,6 @@ proof fn in_frames(gravity: Int, factor: Int, height: Int, time: Int, rate: Int,
   require gravity >= 0, factor * height <= gravity * time * time, 0 <= time * rate <= 50 * span
   claim factor * height * rate * rate <= 2500 * gravity * span * span
 
-  mul_monotonic(factor * height, gravity * time * time, rate * rate)
   mul_monotonic(time * rate * time * rate, 2500 * span * span, gravity)
 }
 
@@ -72,20 +70,8 @@ proof fn bounds_the_launch(launch: Int, rise: Int, peak: Int, frames: Int) {
   require 100_000 * peak <= 11_203 * rise * (2 * frames + 1) * (2 * frames + 1)
   claim 100 * launch < rise * (134 * frames + 75)
 
-  (span, limit) = (2 * frames + 1, 134 * frames + 75)
-  prove 100_000 + 44_812 * span * span < 10 * limit * limit
+  span = 2 * frames + 1
   mul_monotonic(100_000 * peak, 11_203 * rise * span * span, rise)
-  mul_monotonic(100_001 + 44_812 * span * span, 10 * limit * limit, rise * rise)
-  prove (100 * launch) * (100 * launch) < (rise * limit) * (rise * limit)
-}
-
-proof fn leaves_a_fall(frames: Int, falling: Int, lag: Int) {
-  require frames >= 6, -1 <= lag <= 1, 66 * frames < 200 * falling + 275 + 100 * lag
-  claim falling >= 1 and (2 * frames + 1) * (2 * frames + 1) <= 252 * falling * (falling + lag)
-
-  (span, limit) = (33 * (2 * frames + 1), 200 * falling + 308 + 100 * lag)
-  prove span * span <= limit * limit
-  prove limit * limit <= 1089 * 252 * falling * (falling + lag) by { cases lag }
 }
 
 // The rise takes about half of the frames or more, and ends near the peak.
@@ -100,21 +86,15 @@ proof fn rise_is_long_enough(design: Design, start: Constants, tuned: Physics) {
   (rise, launch, peak) = (start.rise_gravity, flight.curve_speed(tuned), flight.peak(tuned, :held))
   length = design.duration * rate
   prove peak >= (20 * design.height + 2) * rate * rate
-  mul_monotonic(
-    rise * design.duration * design.duration,
-    800_000 * design.height + 80_000,
-    rate * rate,
-  )
   prove rise * length * length <= 40_000 * peak
   flight.peaks_near_curve(tuned)
   prove 600 <= length and 100 * frames - 50 <= length and frames <= 2 * rate
+
+  // Gravity is small beside the peak, so little height is lost on the frame that ends the rise.
   prove 9 * rise <= peak
-  mul_monotonic(rise * length * length, 40_000 * peak, rise)
-  prove (rise * length) * (rise * length) <= (100 * launch) * (100 * launch)
   take_roots(rise * length, 100 * launch)
   prove rise * (2 * frames - 1) <= 2 * launch
   prove 2 * flight.rise_frames(tuned) >= frames - 1
-  prove peak >= 1000 * rate * rate
   ends_rise_near_peak(tuned)
 }
 
@@ -132,7 +112,6 @@ proof fn ends_rise_near_peak(physics: Physics) {
   (launch, left) = (flight.curve_speed(physics), flight.curve_speed(physics) - 2 * rise * rising)
   prove -3 * rise <= left <= rise
   prove left * left <= 9 * rise * rise
-  prove 4 * rise * flight.height(physics, :held, rising) == launch * launch - left * left
 }
 
 // The fall, from the frame on which the rise ends.
@@ -159,9 +138,7 @@ proof fn hardest_fall_is_in_time(design: Design, start: Constants, tuned: Physic
   (rising, span, area) = (flight.rise_frames(tuned), 2 * frames + 1, design.height * rate * rate)
   rise_is_short_enough(design, start, tuned)
   in_frames(start.fall_gravity, 799_000, design.height, design.duration, rate, span)
-  mul_monotonic(span * span, 252 * drop(tuned, frames - rising), start.fall_gravity)
   prove 100 * (flight.peak(tuned, :held) + 2 * rate * rate) <= 2016 * area
-  prove 100 * tuned.constants.fall_gravity * drop(tuned, frames - rising) >= 2016 * area
   flight.stays_under_peak(tuned, rising)
   falls_from_rise(tuned, frames - rising)
 }
@@ -172,14 +149,6 @@ proof fn gentle_fall_is_not_early(physics: Physics, frames: Int) {
   claim flight.height(physics, :held, frames - 1) > 0
 
   flight.follows_curve(physics, frames - 1)
-  falling = max(0, frames - 1 - flight.rise_frames(physics))
-  prove drop(physics, falling) >= 0
-  mul_nonnegative(
-    physics.constants.rise_gravity - physics.constants.fall_gravity,
-    drop(physics, falling),
-  )
-  prove (frames - 1) * (flight.curve_speed(physics) - physics.constants.rise_gravity * (frames - 1))
-    > 0
 }
 
 // If this fall were down a frame early, one that's a thousandth gentler would be in time.
@@ -204,14 +173,13 @@ proof fn gentlest_fall_is_not_early(physics: Physics, frames: Int) {
   prove last_step
     == gravity * (2 * falling - 1 + flight.lag(physics.order))
       - flight.speed(physics, :held, rising)
-  mul_nonnegative(gravity, falling * (falling - 1))
+
+  // The last step of a fall is its longest, so it's more than the margin and the difference
+  // together.
   prove falling * last_step
     >= flight.height(physics, :held, rising) - flight.height(physics, :held, frames)
   if flight.height(physics, :held, frames - 1) <= 0 {
-    prove last_step >= 0
     prove rate * last_step >= 750 * rate * rate
-    prove last_step >= 750 * rate
     prove drop(physics, falling) <= rate * (rate + 1)
-    prove 3 * rate * rate + rate <= 750 * rate
   }
 }

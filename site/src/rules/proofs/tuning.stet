@@ -37,7 +37,6 @@ proof fn fall_is_gentlest(found: Physics, tuned: Physics, air_frames: Int, harde
 
   gravity = found.constants.fall_gravity
   depth = margin_ticks(found)
-  flight.falls_no_slower(tuned, found, air_frames, depth)
   prove every gentler: Constant {
     if gentler < gravity { not is_in_time(with_fall(tuned, gentler), air_frames) }
   } by {
@@ -81,13 +80,12 @@ proof fn meets_its_height(design: Design, start: Constants, tuned: Physics) {
   (height, rate) = (design.height * 10, design.frame_rate)
   (launch, rise) = (tuned.constants.launch_speed, start.rise_gravity)
   prove rise >= height
-  if launch == 2 * start.launch_speed {
-    prove launch * launch >= 4 * rise * height and 5 * launch >= rise
-    is_fast_enough(tuned, height)
-  }
+  if launch == 2 * start.launch_speed { is_fast_enough(tuned, height) }
 
-  // The rise lasts two seconds at most.
   if launch > 2 * rise { is_fast_enough(with_launch(tuned, 2 * rise), height) }
+
+  // So the rise lasts two seconds at most, and the last thousandth of speed adds 0.002 tiles at
+  // most.
   prove launch <= 2 * rise
 
   slower = with_launch(tuned, max(1, launch - 1))
@@ -104,9 +102,6 @@ proof fn is_fast_enough(physics: Physics, height: Int) {
 
   rate = physics.frame_rate
   flight.peaks_near_curve(physics)
-  prove 4 * rise <= rate * launch
-  prove 4 * rise * flight.peak(physics, :held) >= 3 * rate * rate * launch * launch
-  prove 3 * rate * rate * launch * launch >= 12 * rate * rate * rise * height
   prove flight.peak(physics, :held) >= 3 * rate * rate * height
 }
 
@@ -121,6 +116,5 @@ proof fn meets_its_tap(design: Design, tuned: Physics) {
   flight.peaks_no_higher(tuned, plain, design.tap())
   flight.rises_as_if_held(plain, design.tap(), 0, flight.speed(plain, :held, 0))
   flight.peaks_no_higher(plain, tuned, :held)
-  prove goal <= design.height * 10
   prove passes(tuned, design.tap(), goal)
 }

@@ -18,7 +18,12 @@ pub table Setting | label: Str     | unit: Str | has_decimals: Bool | low: Int |
   tile_size       | "Tile size"    | "px"      | false              | 1        | 256       | 1
 }
 
-pub fn Setting.allows(self, value: Int) -> Bool { @low <= value <= @high }
+pub fn Setting.allows(self, value: Int) -> Bool {
+  // The other claims here name this function, so it needs one of its own.
+  claim result == not (value < @low or value > @high)
+
+  @low <= value <= @high
+}
 
 fn Setting.scale(self) -> F64 {
   if @has_decimals { 100.0 } else { 1.0 }

@@ -34,44 +34,80 @@ been tried in Chromium.
 - **The takeoff window is the exact number of frames on which a press clears the gap.** The hero starts
   its run-up on frame 0 at full speed, and has one jump. A jump that comes back down on the near ledge
   fails, and so does falling two tiles below the lower ledge. The hero starts to fall after its first
-  frame off the ledge, and coyote time counts from that frame.
+  frame off the ledge, and coyote time counts from that frame. A step that leaves the near ledge and
+  comes down past its top counts as coming back down on it.
 - **The correction** keeps the rising gravity, and tunes the other three constants. The held jump then
   passes your height by less than 0.003 tiles, and lands on the frame that's nearest to your duration.
   Letting go multiplies gravity by 10 at most, and the page says when a tap can't be as low as you
   asked.
 
 The count is for this run-up and a fixed time step. A player who starts from somewhere else, or a game
-whose floats round an exact tie the other way, can gain or lose a frame.
+whose floats round an exact tie with a ledge the other way, can gain or lose a frame. A tie at the top
+of the jump is safe with the page's code, which treats a speed under a millionth as zero.
 
 ## What's proved
 
-These hold for every input, on calls that finish without overflowing.
+These hold for every design, on calls that finish without overflowing. That no design overflows is only
+tested, on generated designs and at the limits of the settings. The files are in site/src/rules.
 
-- A step is a landing just when the hero comes down on the far ledge's top and the near ledge hasn't
-  caught it first. A step that passes the far edge with the hero's feet below the top, before or after
-  it, ends the run and is never a landing (rules/course.stet).
-- Every frame of a run is judged by that rule from its stepped positions, and a run that has ended
-  stays ended. The hero is off the near ledge only once all of its width is (rules/run.stet).
-- Each takeoff's outcome is what playing the game from frame 0 gives. Every frame on which the hero can
-  jump is tried, and the window is exactly those that clear the gap (rules/takeoffs.stet).
-- Each update order moves the hero by the speed that its name says (rules/motion.stet).
-- No field, drag or link can put a setting outside its limits (rules/design.stet).
+**The settings**
+- No field, drag or link can put a setting outside its limits, and setting one thing changes no other.
+  Times become the nearest whole number of frames, and a tap lasts at least one (design.stet).
+- The run-up, the gap, the ledge, the hero's width and its speed are exactly those of the design
+  (run.stet).
+
+**The constants**
+- The textbook's launch speed and its rising and falling gravity are, to the nearest thousandth, those
+  of a smooth jump with the height, the time and the faster fall that were asked for (ideal.stet).
+- The corrected held jump passes that height by less than 0.003 tiles, and lands on just the frame
+  that's nearest to that time. The corrected tap passes its own height, and is never higher than a held
+  jump (tuning.stet).
+- The correction keeps the rising gravity, and letting go multiplies that by 1 to 10. No slower launch,
+  gentler fall or harder release in that range would meet its goal with 0.001 tiles to spare
+  (tuning.stet).
+
+**A run**
+- Each update order moves the hero by the speed that its name says, under the gravity for rising,
+  letting go or falling, with nothing rounded (motion.stet).
+- The hero stands until all of its width is off the near ledge, and then falls, in its coyote time too.
+  Its one jump starts from wherever it has got to, and nothing else lifts it (run.stet).
+- Just when a step lands, gets a toehold, is too early, hits the side, clips the corner, falls in or
+  goes on. A step that passes the far edge with the hero's feet below the top, before or after it, ends
+  the run and is never a landing. No run is ended in the open (course.stet).
+- Every frame is judged by that rule from its stepped positions. Every attempt ends, with one outcome,
+  and until then the hero is never inside a ledge or the pit's floor. One that clears the gap ends by
+  coming down on the far ledge (run.stet, takeoffs.stet).
+
+**The window**
+- Each takeoff's outcome is what playing the game from frame 0 gives, and the window is exactly those
+  that clear the gap. The playable game moves its hero by the same step (takeoffs.stet, turn.stet).
+- Every frame is tried until the hero's back leaves the near ledge, and then one for each frame of
+  coyote time. The list stops sooner only if a hero that doesn't jump has ended its run by then
+  (takeoffs.stet).
+- A strip's stretches give each frame its own outcome, and the ranges in the headline are exactly the
+  window (report.stet). Printing and drawing them is only tested.
 
 ## What's only tested
 
-- The textbook formulas, the choice of gravity, and turning tiles and seconds into a course. They're
-  checked against jumps that were worked by hand, and the window against a plain model on generated
-  designs.
-- That the correction meets its goals, on generated designs and at the limits of the settings.
-- All that the page shows and does. Page tests read back its figures, tables and drawings, and play
-  the game.
-- The JavaScript and Python code, which test/snippets.stet runs and compares with the page on every
-  frame. The GDScript and C# are made from the same parts, but have never been compiled.
+- The textbook's gravity for letting go, and the ideal curves that are drawn.
+- That a corrected tap is within 0.003 tiles of its height unless it has the hardest release.
+- Reading what's typed, and that a link gives back the design that it was made from.
+- All that the page shows and does, including that it hands the rules the right design, constants and
+  press, and turns their ticks back into tiles. Page tests read back its figures, tables and drawings,
+  compare its strips with the rules for each preset, and play the game. The window is also compared
+  with a plain model, on generated designs.
+- The JavaScript and Python code, which test/snippets.stet runs with both sets of constants, and
+  compares with the page on every frame of a jump. The GDScript and C# are compared with those as text,
+  but have never been compiled.
 
 ## The code
 
 In site/src, rules/ has the arithmetic and its claims, and no state. workbench.stet, replay.stet and
 game.stet have the state, and views/ draws it.
+
+rules/flight.stet defines a jump a second time, for the claims to compare the code with, so don't merge
+it with motion.stet. rules/proofs/ has the lemmas behind the correction. They rely on the limits of the
+height, the time, the faster fall and the frame rate, so widening one of those may need new bounds.
 
 The page uses Stet's look, data table, code view, tabs, toasts, tooltips and icons. It leaves out
 extra/zoomable and extra/gestures, because the picture fits itself to the jump and a press on it is the

@@ -41,3 +41,13 @@ test "every preset's gap can be cleared once it's corrected" {
   tab.click(each(Preset.all).label)
   expect text_of(tab, ".gap h2").starts_with("Cleared")
 }
+
+test "Back returns to the design that a preset replaced, after Undo has gone" {
+  tab = open_tab("/")
+  enter(tab, "Jump height", "7")
+  tab.click("Floaty")
+  wait(1m)
+  expect tab.value("Jump height") == "5" and not tab.is_visible("Undo")
+  tab.back()
+  expect tab.value("Jump height") == "7"
+}

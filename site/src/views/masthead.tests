@@ -1,4 +1,4 @@
-import test_tabs { open_tab, wait }
+import test_tabs { BrowserTab, open_tab, role, wait }
 import ../rules/presets { Preset }
 import ../steps { enter, text_of }
 
@@ -50,4 +50,39 @@ test "Back returns to the design that a preset replaced, after Undo has gone" {
   expect tab.value("Jump height") == "5" and not tab.is_visible("Undo")
   tab.back()
   expect tab.value("Jump height") == "7"
+}
+
+type Move = edit_gap | click(Preset) | key(Preset) | undo | pause | linger
+
+fn shown(tab: BrowserTab) -> (Text, Text) { (tab.value("Jump height"), tab.value("Gap width")) }
+
+test "Back retraces every design that a button replaced, and Forward ends on the last" (
+  moves: [Move; 6],
+) {
+  set_time_limit(120s)
+  tab = open_tab("/?jump=height~7~frame_rate~20")
+  var replaced = List<(Text, Text)>()
+  for i, move in moves {
+    before = shown(tab)
+    match move {
+      :edit_gap => tab.type("Gap width", "{10 + i}")
+      :click(preset) => tab.click(preset.label)
+      :key(preset) => tab.press_in(preset.label, "enter")
+      :undo => if tab.count(role(:button, "Undo")) == 1 { tab.click("Undo") }
+      :pause => wait(1s)
+      :linger => wait(1m)
+    }
+
+    if move != :edit_gap and shown(tab) != before { replaced.push(before) }
+  }
+
+  wait(1s)
+  last = shown(tab)
+  for design in reverse replaced {
+    tab.back()
+    expect shown(tab) == design
+  }
+
+  for _ in replaced { tab.forward() }
+  expect shown(tab) == last
 }

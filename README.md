@@ -19,7 +19,8 @@ been tried in Chromium.
 3. Read the takeoff window for a held and a tapped jump. Each cell of a strip is one frame. Pick one
    to see it and replay it, or press **Try it yourself** and jump with Space or a finger.
 4. Copy the code in JavaScript, Python, GDScript or C#. The design is kept in the page's address, so
-   it can be bookmarked or shared.
+   it can be bookmarked or shared. The browser's Back button returns to a design that a preset
+   replaced.
 
 ## The rules
 
@@ -112,4 +113,4 @@ height, the time, the faster fall and the frame rate, so widening one of those m
 The page uses Stet's look, data table, code view, tabs, toasts, tooltips and icons. It leaves out
 extra/zoomable and extra/gestures, because the picture fits itself to the jump and a press on it is the
 jump button. It leaves out widgets/shortcuts, because a jump needs the key's release as well as its
-press, and extra/undo, because the one thing to undo is a preset, which a toast does.
+press, and extra/undo, because the one thing to undo is a preset, which a toast or Back does.

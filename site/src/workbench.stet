@@ -74,14 +74,32 @@ pub fn set_corrected(is_on: Bool) { @design.set_corrected(is_on) }
 
 pub fn set_full_footing(is_on: Bool) { @design.set_full_footing(is_on) }
 
+// The design that's replaced stays in the browser's history, so that Back returns to it.
 pub fn load(another: Design) {
+  if another != @design {
+    update_address()
+    router.step(address(another))
+  }
+
+  show(another)
+}
+
+fn show(another: Design) {
   @design = another
   @chosen_takeoff = none
 }
 
 fn linked_design() -> Design { link.read(router.query("jump") else "") }
 
-pub fn update_address() { router.replace("?jump={link.write(@design)}") }
+fn address(design: Design) -> Href { "?jump={link.write(design)}" }
+
+pub fn update_address() { router.replace(address(@design)) }
+
+task follow_history {
+  restart on router.url
+
+  if router.arrival == :back_forward { show(linked_design()) }
+}
 
 // The address is the only place where a design is kept. Browsers limit how often it may change, so
 // this waits for a slider to come to rest.

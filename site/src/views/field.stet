@@ -22,6 +22,9 @@ table hint(setting: Setting) -> Str {
 // What's being typed, and the setting's value before the first key.
 data Entry { text: Text, before: Int }
 
+// Text that can't be used counts as no change.
+fn Entry.value(self, setting: Setting) -> Int { setting.read(@text) else @before }
+
 pub view Field(setting: Setting) {
   var entry: Entry? = none
   var is_refused = false
@@ -34,13 +37,20 @@ pub view Field(setting: Setting) {
     @is_refused = false
   }
 
+  // Back can change the setting while its field is being typed in.
+  task drop_stale_entry {
+    restart on @current
+
+    if @entry is some(typed) and typed.value(setting) != @current { @entry = none }
+  }
+
   // Each key takes effect at once. If the page changed only as the field was left, it could move
-  // whatever was being clicked. Text that can't be used counts as no change.
+  // whatever was being clicked.
   fn type_text(text: Str) {
-    before = @entry?.before else @current
-    @entry = Entry { text, before }
+    typed = Entry { text, before: @entry?.before else @current }
+    @entry = typed
     @is_refused = false
-    workbench.set(setting, setting.read(text) else before)
+    workbench.set(setting, typed.value(setting))
   }
 
   fn finish_entry() {

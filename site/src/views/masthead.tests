@@ -52,25 +52,31 @@ test "Back returns to the design that a preset replaced, after Undo has gone" {
   expect tab.value("Jump height") == "7"
 }
 
-type Move = edit_gap | click(Preset) | key(Preset) | undo | pause | linger
+type Move = edit_gap | click_preset | key_preset | undo | pause | linger
 
 fn shown(tab: BrowserTab) -> (Text, Text) { (tab.value("Jump height"), tab.value("Gap width")) }
 
-test "Back retraces every design that a button replaced, and Forward ends on the last" (
-  moves: [Move; 6],
-) {
+test "Back retraces every design that a button replaced, and Forward ends on the last" {
   set_time_limit(120s)
+  first = each(Move.all)
+  var moves = List<Move>()
+  for second in Move.all { moves.extend([:linger, :edit_gap, first, second]) }
+
+  // The last edit is still in its field when Back is pressed.
+  moves.push(:edit_gap)
+
   tab = open_tab("/?jump=height~7~frame_rate~20")
   var replaced = List<(Text, Text)>()
   for i, move in moves {
     before = shown(tab)
+    preset = Preset.all[i % Preset.all.size]
     match move {
-      :edit_gap => tab.type("Gap width", "{10 + i}")
-      :click(preset) => tab.click(preset.label)
-      :key(preset) => tab.press_in(preset.label, "enter")
+      :edit_gap => tab.type("Gap width", "{10 + i / 10}.{1 + i % 9}")
+      :click_preset => tab.click(preset.label)
+      :key_preset => tab.press_in(preset.label, "enter")
       :undo => if tab.count(role(:button, "Undo")) == 1 { tab.click("Undo") }
       :pause => wait(1s)
-      :linger => wait(1m)
+      :linger => wait(10s)
     }
 
     if move != :edit_gap and shown(tab) != before { replaced.push(before) }

@@ -44,6 +44,16 @@ test "a jump that has the height but not the time isn't said to be as asked" {
     == "At 20 fps, a held jump really goes 2 tiles high and lasts 9 frames. You asked for 2 tiles and 8 frames."
 }
 
+test "a jump that falls just short of the height isn't said to be as asked" {
+  // This peaks halfway between frames 12 and 13, which are both 2.9952 tiles high.
+  tab = open_tab("/?jump=height~3~duration~0.5~fall~1~frame_rate~50~averaged")
+  expect accuracy(tab)
+    == "At 50 fps, a held jump really goes just under 3 tiles high and lasts 25 frames. You asked for 3 tiles and 25 frames."
+  tab.click("Correct it")
+  expect accuracy(tab)
+    == "At 50 fps, a held jump really goes 3 tiles high and lasts 25 frames, as you asked."
+}
+
 test "an entry that can't be used is explained, and changes nothing" {
   tab = open_tab("/")
   before = constants(tab)

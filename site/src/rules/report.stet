@@ -1,8 +1,25 @@
-// What the page says about a takeoff window, and about one attempt.
+// What the page says about a jump, about a takeoff window, and about one attempt.
 import ./course { Outcome }
+import ./design { Design }
+import ./flight
+import ./motion { Physics }
 import ./run { Level, Run }
 import ./takeoffs
 import ./wording
+
+// Whether the held jump has the height and the time that were asked for.
+pub fn is_as_asked(design: Design, physics: Physics) -> Bool {
+  // A hero that's said to jump so many tiles does get its feet that high, however near a miss is.
+  claim if result {
+    flight.peak(physics, :held) * 100 >= design.height * physics.tile()
+  }
+
+  claim if result { flight.lands_on(physics, :held, design.air_frames()) }
+
+  arc = physics.arc(:held)
+  wording.tiles(physics.tiles(arc.peak())) == wording.tiles(design.number(:height))
+    and arc.air_frames() == design.air_frames()
+}
 
 // Neighboring takeoff frames that all end the same way.
 pub data Stretch { first: Int, last: Int, outcome: Outcome }

@@ -1,4 +1,5 @@
 // The four constants, and whether they give the jump that was asked for.
+import ../rules/report
 import ../rules/wording
 import ../workbench
 
@@ -43,7 +44,7 @@ view Accuracy() {
   air_time = wording.frames(workbench.held_arc.air_frames())
   wanted_peak = wording.tiles(design.number(:height))
   wanted_air_time = wording.frames(design.air_frames())
-  is_on_target = peak == wanted_peak and air_time == wanted_air_time
+  is_on_target = report.is_as_asked(design, workbench.physics)
 
   <p class="accuracy" class.on-target={is_on_target}>
     <span>

@@ -66,6 +66,8 @@ tested, on generated designs and at the limits of the settings. The files are in
 - The correction keeps the rising gravity, and letting go multiplies that by 1 to 10. No slower launch,
   gentler fall or harder release in that range would meet its goal with 0.001 tiles to spare
   (tuning.stet).
+- A jump that's called "as you asked" does reach your height, and lands on that frame (report.stet).
+  That every corrected jump is called so is only tested.
 
 **A run**
 - Each update order moves the hero by the speed that its name says, under the gravity for rising,

@@ -38,10 +38,17 @@ test "the page says what each update order really does, and corrects it" {
 }
 
 test "a jump that has the height but not the time isn't said to be as asked" {
+  // This rises for 10 frames and falls for 6.25, so it's first down on frame 17.
+  tab = open_tab("/?jump=height~2~duration~0.65~fall~2.56~frame_rate~25~averaged")
+  expect accuracy(tab)
+    == "At 25 fps, a held jump really goes 2 tiles high and lasts 17 frames. You asked for 2 tiles and 16 frames."
+}
+
+test "a jump that has neither the height nor the time says so of both" {
   // This rises for 4.2 frames and falls for 4.2, so it's first down on frame 9.
   tab = open_tab("/?jump=height~2~duration~0.42~fall~1~frame_rate~20~averaged")
   expect accuracy(tab)
-    == "At 20 fps, a held jump really goes 2 tiles high and lasts 9 frames. You asked for 2 tiles and 8 frames."
+    == "At 20 fps, a held jump really goes just under 2 tiles high and lasts 9 frames. You asked for 2 tiles and 8 frames."
 }
 
 test "a jump that falls just short of the height isn't said to be as asked" {

@@ -16,9 +16,23 @@ pub fn is_as_asked(design: Design, physics: Physics) -> Bool {
 
   claim if result { flight.lands_on(physics, :held, design.air_frames()) }
 
-  arc = physics.arc(:held)
-  wording.tiles(physics.tiles(arc.peak())) == wording.tiles(design.number(:height))
-    and arc.air_frames() == design.air_frames()
+  reaches_height(design, physics)
+    and held_height(design, physics) == wording.tiles(design.number(:height))
+    and physics.arc(:held).air_frames() == design.air_frames()
+}
+
+fn reaches_height(design: Design, physics: Physics) -> Bool {
+  physics.arc(:held).peak() >= physics.ticks(design.height * 10)
+}
+
+// How high the held jump goes. A near miss isn't rounded up to the height that was asked for.
+pub fn held_height(design: Design, physics: Physics) -> Text {
+  peak = wording.tiles(physics.tiles(physics.arc(:held).peak()))
+  if reaches_height(design, physics) or peak != wording.tiles(design.number(:height)) {
+    return peak
+  }
+
+  "just under {peak}"
 }
 
 // Neighboring takeoff frames that all end the same way.

@@ -1,3 +1,6 @@
+import ./samples { Sample }
+import ./tuning
+
 // The frames that a headline such as "frames 3 to 5 and 9" names.
 fn frames_named(headline: Str) -> List<Int> {
   (_, ranges) = headline.cut(' ')
@@ -33,4 +36,9 @@ test "advice is measured to the nearest frame that lands" {
   expect advice(8, [5, 6, 12]) == "That's 2 frames late for a held jump."
   expect advice(11, [5, 6, 12]) == "That's 1 frame early for a held jump."
   expect advice(6, []) == "No held jump clears this gap." and advice(none, [5]) == ""
+}
+
+test "a corrected jump is always said to be as asked" (sample: Sample) {
+  design = sample.design()
+  expect is_as_asked(design, tuning.corrected(design))
 }

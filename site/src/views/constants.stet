@@ -40,7 +40,7 @@ view Figure(name: Str, value: Int, unit: Str) {
 
 view Accuracy() {
   design = workbench.design
-  peak = wording.tiles(workbench.physics.tiles(workbench.held_arc.peak()))
+  peak = report.held_height(design, workbench.physics)
   air_time = wording.frames(workbench.held_arc.air_frames())
   wanted_peak = wording.tiles(design.number(:height))
   wanted_air_time = wording.frames(design.air_frames())

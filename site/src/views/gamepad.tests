@@ -104,3 +104,15 @@ test "slow motion slows the game to a quarter, and Space still jumps" {
   expect text_of(tab, ".caption b") == "You pressed on frame 6:"
     and hero_position(tab) == (3.0, 1.0)
 }
+
+test "a hero runs over a crack in level ground, even when the whole of it has to land" {
+  tab = open_small_design()
+  enter(tab, "Gap width", "0.5")
+  enter(tab, "Ledge height", "0")
+  tab.click("The whole hero must land on the ledge")
+  tab.click("Try it yourself")
+  wait(3s)
+  expect text_of(tab, ".caption b") == "You didn't jump:"
+  expect text_of(tab, ".score b") == "Landed 1 of 1"
+  expect text_of(tab, ".gap .note").contains("without jumping at all")
+}

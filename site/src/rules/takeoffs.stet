@@ -96,6 +96,12 @@ pub fn outcomes(level: Level, press: Press) -> List<Outcome> {
   // No frame is left out on which the hero stands on the near ledge, short of the far one.
   claim not level.is_on_run_up(result.size) or result.size * level.stride > level.course.far_edge
 
+  // A hero that's still on the ground only loses its chance by getting across, or at a wall.
+  claim if level.is_on_run_up(result.size) {
+    played(level, no_jump, result.size).outcome
+      == if level.course.ledge_top > 0 { Outcome.hit_side } else { Outcome.cleared }
+  }
+
   claim terminates
 
   var found = List<Outcome>()
@@ -107,6 +113,10 @@ pub fn outcomes(level: Level, press: Press) -> List<Outcome> {
     invariant if approach.frames_off_ledge == 0 {
       approach.body.height == 0
         and (approach.outcome is none or approach.front > level.course.far_edge)
+    }
+
+    invariant if approach.frames_off_ledge == 0 and approach.outcome is some(outcome) {
+      outcome == if level.course.ledge_top > 0 { Outcome.hit_side } else { Outcome.cleared }
     }
 
     invariant every takeoff in 0..found.size { level.can_jump(played(level, no_jump, takeoff)) }

@@ -28,7 +28,8 @@ been tried in Chromium.
   whole numbers from the very constants that the page prints, so nothing is rounded on the way.
 - **The hero is a box.** It can take off while any of its width is over the near ledge, and it lands
   if any of its width comes down on the far one. Just touching an edge isn't being over it. "The
-  character's full width" could also mean that all of it has to land, so a checkbox asks for that.
+  character's full width" could also mean that all of it has to land, so a checkbox asks for that. A
+  hero that runs over a crack without leaving the ground is across either way.
 - **Hitting the side is never a landing,** even on the way up, when some games would let the hero
   slide up the wall. Nor is passing the ledge's edge and its top in the same step, since engines
   disagree about that. The page calls it clipping the corner.
@@ -85,8 +86,8 @@ tested, on generated designs and at the limits of the settings. The files are in
 - Each takeoff's outcome is what playing the game from frame 0 gives, and the window is exactly those
   that clear the gap. The playable game moves its hero by the same step (takeoffs.stet, turn.stet).
 - Every frame is tried until the hero's back leaves the near ledge, and then one for each frame of
-  coyote time. The list stops sooner only if a hero that doesn't jump has ended its run by then
-  (takeoffs.stet).
+  coyote time. The list stops sooner only if a hero that doesn't jump has ended its run by then.
+  If it's still on the ground, it has either got across or run into a higher ledge (takeoffs.stet).
 - A strip's stretches give each frame its own outcome, and the ranges in the headline are exactly the
   window (report.stet). Printing and drawing them is only tested.
 

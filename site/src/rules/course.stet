@@ -40,8 +40,10 @@ pub fn Course.contact(self, from: Spot, to: Spot) -> Outcome? {
 
   claim has_landed
     == (is_past_far_edge and (comes_down_on_top or stops_exactly_on_top) and not is_caught_first)
+  spec stays_on_ground = from.front - @hero_width < @near_edge and from.height == 0 == to.height
   claim if has_landed {
-    (result == :toehold) == (@needs_full_footing and to.front - @hero_width < @far_edge)
+    (result == :toehold)
+      == (@needs_full_footing and to.front - @hero_width < @far_edge and not stays_on_ground)
   }
 
   // Just when each of the other outcomes comes, and when none does.
@@ -85,5 +87,8 @@ fn Course.meet_far_ledge(self, from: Spot, to: Spot) -> Outcome? {
 
   if to.height > @ledge_top { return none }
   if to.height < @ledge_top and from.front <= @far_edge { return :clipped_corner }
+
+  // A hero that runs straight from one ledge onto the other has no landing to get wrong.
+  if @is_over_near_ledge(from) and from.height == 0 and to.height == 0 { return :cleared }
   if @needs_full_footing and to.front - @hero_width < @far_edge { :toehold } else { :cleared }
 }

@@ -108,6 +108,19 @@ test "the hero's width, its footing and coyote time each change the window" {
   expect text_of(tab, ".gap h2") == "Cleared by a held jump on frames 5 to 7"
 }
 
+test "a hero that lands on both ledges has just the gap's width over the gap" {
+  // Its front comes down 0.25 tiles past the far edge, and its back is 1.5 tiles onto the near
+  // ledge.
+  tab = open_small_design()
+  enter(tab, "Hero width", "3")
+  enter(tab, "Gap width", "1.25")
+  enter(tab, "Ledge height", "0")
+  tab.click("The whole hero must land on the ledge")
+  tab.type("Held takeoff frame", "2")
+  expect text_of(tab, ".caption")
+    == "Held from frame 2: the hero lands with 1.25 tiles of its width over the gap."
+}
+
 test "the page points out a gap that needs no jump, and a run-up that cuts the window short" {
   tab = open_small_design()
   expect text_of(tab, ".gap .note") == ""

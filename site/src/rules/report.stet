@@ -139,8 +139,11 @@ pub fn ending(level: Level, run: Run) -> Text {
   match outcome {
     :cleared =>
       "lands on frame {run.frame}, with its front {length(level, past_edge)} past the edge."
-    :toehold =>
-      "lands with {length(level, course.hero_width - past_edge)} of its width over the gap."
+    :toehold => {
+      // A wide hero's back can still be over the near ledge.
+      over_gap = course.far_edge - max(course.near_edge, run.front - course.hero_width)
+      "lands with {length(level, over_gap)} of its width over the gap."
+    }
     :too_early => "comes back down on the near ledge, on frame {run.frame}."
     :clipped_corner =>
       "clips the corner on frame {run.frame}. Some engines stop it there, so it doesn't count."

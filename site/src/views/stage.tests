@@ -1,5 +1,5 @@
-import test_tabs { css }
-import ../steps { enter, hero_position, open_small_design, stage_points, text_of }
+import test_tabs { css, open_tab }
+import ../steps { enter, hero_position, numbers_in, open_small_design, stage_points, text_of }
 
 with test_tabs
 
@@ -59,4 +59,10 @@ test "the hero's box and the ideal arc follow the width and the run speed" {
   // From the edge, the hero runs for eight frames to the side of the far ledge.
   expect stage_points(tab, ".flight.held .steps", "d").last() == (2.0, -1.0)
   expect stage_points(tab, ".flight.held .ideal", "d").last() == (2.0, 0.0)
+}
+
+test "a landing is in the picture, though the last takeoff hits the side" {
+  tab = open_tab("/?jump=gap~1~ledge~1~run_speed~12~duration~1")
+  expect text_of(tab, ".caption").ends_with("with its front 7.4 tiles past the edge.")
+  expect numbers_in(tab, ".hero", "transform")[0] < numbers_in(tab, ".stage", "viewBox")[2]
 }

@@ -1,43 +1,25 @@
 // The picture of the gap, with the ideal arcs laid over the stepped positions.
 import ../game
-import ../rules/takeoffs { Attempt }
 import ../rules/wording
 import ../viewport
 import ../workbench { tiles }
-import ./camera { Bounds, Camera }
+import ./camera { Camera }
 import ./grip
 import ./runs { ChosenRun, PlayedRun }
+import ./scene
 import ./scenery
 
 live near_edge = tiles(workbench.level.course.near_edge)
 live far_edge = tiles(workbench.level.course.far_edge)
 live ledge_top = tiles(workbench.level.course.ledge_top)
 live pit_floor = tiles(workbench.level.course.pit_floor)
-live hero_width = tiles(workbench.level.course.hero_width)
-
-// The scene has room for the longest jump, so it stays still whichever takeoff is shown.
-live scene = {
-  longest = takeoffs.trace_attempt(workbench.level, Attempt {
-    takeoff: workbench.last_takeoff,
-    press: :held,
-  })
-
-  peak = max(workbench.design.number(:height), tiles(workbench.held_arc.peak()))
-  top = max(peak, @ledge_top) + scenery.hero_height
-  margin = 0.07 * (top - @pit_floor)
-  Bounds {
-    left: -@hero_width - 0.5,
-    right: max(@far_edge + 3.0, tiles(longest.last()?.front else 0) + 1.0),
-    bottom: @pit_floor - margin,
-    top: top + margin,
-  }
-}
+live bounds = scene.bounds(workbench.design, workbench.level, workbench.last_takeoff)
 
 pub view Stage() {
   live fitted = if viewport.is_narrow {
-    Camera.fit(400.0, 230.0, @scene)
+    Camera.fit(400.0, 230.0, @bounds)
   } else {
-    Camera.fit(840.0, 330.0, @scene)
+    Camera.fit(840.0, 330.0, @bounds)
   }
 
   // The camera holds still during a drag, so that the ledge stays under the pointer.

@@ -15,7 +15,7 @@ test "the whole hero is in the picture on every frame of every attempt" (
   physics = if design.is_corrected { tuning.corrected(design) } else { tuning.textbook(design) }
   level = Level(design, physics)
   outcomes = takeoffs.outcomes(level, :held)
-  shown = bounds(design, level, outcomes.size - 1)
+  shown = bounds(design, level, outcomes)
   for press in [Press.held, design.tap()] {
     for takeoff in 0..outcomes.size {
       for run in takeoffs.trace_attempt(level, Attempt { takeoff, press }) {

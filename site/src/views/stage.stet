@@ -13,7 +13,7 @@ live near_edge = tiles(workbench.level.course.near_edge)
 live far_edge = tiles(workbench.level.course.far_edge)
 live ledge_top = tiles(workbench.level.course.ledge_top)
 live pit_floor = tiles(workbench.level.course.pit_floor)
-live bounds = scene.bounds(workbench.design, workbench.level, workbench.last_takeoff)
+live bounds = scene.bounds(workbench.design, workbench.level, workbench.outcomes(:held))
 
 pub view Stage() {
   live fitted = if viewport.is_narrow {

@@ -1,4 +1,4 @@
-import test_tabs { BrowserTab, css, open_tab, wait }
+import test_tabs { BrowserTab, css, open_tab, role, wait }
 import ./rules/design { Design, Setting }
 import ./rules/link
 import ./steps { enter, open_small_design }
@@ -118,4 +118,16 @@ test "the page draws a design with every setting at its lowest, its highest, or 
 
   tab = open_tab("/?jump={link.write(design)}~corrected")
   expect accuracy(tab).ends_with(", as you asked.") and tab.count(css(".hero")) == 1
+}
+
+fn tooltip(tab: BrowserTab) -> Text {
+  wait(1s)
+  tab.texts(role(:tooltip)).join("")
+}
+
+test "tabbing to a field explains it" {
+  tab = open_tab("/")
+  tab.focus("Coyote time slider")
+  tab.press("tab")
+  expect tooltip(tab) == "For how many frames after running off the edge a jump still works."
 }

@@ -131,3 +131,19 @@ test "tabbing to a field explains it" {
   tab.press("tab")
   expect tooltip(tab) == "For how many frames after running off the edge a jump still works."
 }
+
+test "every tooltip on the page is one that the Tab key comes to" {
+  set_time_limit(120s)
+  tab = open_small_design()
+  var tips = Set<Text>()
+  tab.focus("Classic")
+  for _ in 0..tab.count(css("button, input, [tabindex]")) {
+    tab.press("tab")
+    tips.add(tooltip(tab))
+  }
+
+  // Leaving out the tips that were seen leaves none.
+  unseen = tips.map(tip => ":not([data-tip=\"{tip}\"])").join("")
+  expect tab.texts(css("[data-tip]{unseen}")) == []
+  expect tips.size > Setting.all.size
+}

@@ -147,3 +147,11 @@ test "every tooltip on the page is one that the Tab key comes to" {
   expect tab.texts(css("[data-tip]{unseen}")) == []
   expect tips.size > Setting.all.size
 }
+
+test "a field's tooltip is clear of the fields that the pointer may go to next" {
+  tab = open_tab("/")
+  tab.click("Time in air")
+  expect tooltip(tab).starts_with("From takeoff to landing")
+  tip = tab.bounding_box(role(:tooltip))
+  expect not tab.bounding_boxes(css(".controls input")).any(box => box.overlaps(tip))
+}

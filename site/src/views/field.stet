@@ -81,6 +81,8 @@ pub view Field(setting: Setting) {
       autocomplete="off"
       inputmode={if setting.low >= 0 { "decimal" }}
       aria-description={hint(setting)}
+      data-tip={hint(setting)}
+      data-tip-side="right"
       value={@entry?.text else wording.setting_value(setting, @current)}
       on.input={type_text(value)}
       on.change={finish_entry()}

@@ -11,6 +11,29 @@ been tried in Chromium.
     stet prove --thorough && stet test --thorough --scripts
     stet release        # writes the site to site/dist
 
+## Open questions for the owner
+
+The spec doesn't settle these. Each says what the page does today.
+
+1. **Should a 3-tile jump get onto a 3-tile ledge?** Usually it doesn't, even corrected. The hero has to
+   be above the ledge on two frames running, and the correction only lifts the highest one there. It
+   could aim for two, and overshoot the height by a little more.
+2. **Should a frame count if it rests on an exact tie with an edge?** Ties are decided exactly. Round
+   numbers give many, and a game's floats decide them either way, so its window can be a frame shorter
+   or up to three longer. The page could mark those frames.
+3. **Should the hero drop on the step that takes it off the ledge?** It drops on the next. A game that
+   tests the ground after it moves drops sooner, and can lose the last frame of coyote time.
+4. **Is a step that leaves the near ledge and comes down past its top too early?** It's counted so, and
+   the hero is drawn level with the ledge but beyond its edge. That can cost a frame on a drop to a
+   lower ledge. It could have an outcome of its own, like clipping the corner.
+5. **Should the correction keep the faster fall?** It changes the falling gravity to land on time, so
+   that can be 10% gentler or 40% harder than was asked for, and further off in a jump of very few
+   frames. The page doesn't point that out. It could tune both gravities together.
+6. **What should letting go do if a tap outlasts the rise?** It gets the hardest release, even with a tap
+   height of 100%, so a quicker tap is cut short. It could leave gravity as it is.
+7. **Should a preset keep the frame rate?** It sets 60, or 30 for Retro.
+8. **Should a damaged link say so?** What can't be read gets its default, with no warning.
+
 ## Using it
 
 1. Set the jump, the hero, the gap and your game loop, or start from a preset. The far ledge can be
@@ -44,8 +67,8 @@ been tried in Chromium.
   asked.
 
 The count is for this run-up and a fixed time step. A player who starts from somewhere else, or a game
-whose floats round an exact tie with a ledge the other way, can gain or lose a frame. A tie at the top
-of the jump is safe with the page's code, which treats a speed under a millionth as zero.
+whose floats round an exact tie with a ledge the other way, can gain or lose a frame at each tie. A tie
+at the top of the jump is safe with the page's code, which treats a speed under a millionth as zero.
 
 ## What's proved
 
@@ -87,7 +110,7 @@ tested, on generated designs and at the limits of the settings. The files are in
   that clear the gap. The playable game moves its hero by the same step (takeoffs.stet, turn.stet).
 - Every frame is tried until the hero's back leaves the near ledge, and then one for each frame of
   coyote time. The list stops sooner only if a hero that doesn't jump has ended its run by then.
-  If it's still on the ground, it has either got across or run into a higher ledge (takeoffs.stet).
+  If it's still on the near ledge, it has either got across or run into a higher one (takeoffs.stet).
 - A strip's stretches give each frame its own outcome, and the ranges in the headline are exactly the
   window (report.stet). Printing and drawing them is only tested.
 
@@ -95,11 +118,11 @@ tested, on generated designs and at the limits of the settings. The files are in
 
 - The textbook's gravity for letting go, and the ideal curves that are drawn.
 - That a corrected tap is within 0.003 tiles of its height unless it has the hardest release.
-- Reading what's typed, and that a link gives back the design that it was made from.
+- Reading what's typed, and that a link or Back gives back the design that it was made from.
 - All that the page shows and does, including that it hands the rules the right design, constants and
   press, and turns their ticks back into tiles. Page tests read back its figures, tables and drawings,
   compare its strips with the rules for each preset, and play the game. The window is also compared
-  with a plain model, on generated designs.
+  with a plain model, and the hero is checked to be in the picture, on generated designs.
 - The JavaScript and Python code, which test/snippets.stet runs with both sets of constants, and
   compares with the page on every frame of a jump. The GDScript and C# are compared with those as text,
   but have never been compiled.

@@ -11,29 +11,6 @@ been tried in Chromium.
     stet prove --thorough && stet test --thorough --scripts
     stet release        # writes the site to site/dist
 
-## Open questions for the owner
-
-The spec doesn't settle these. Each says what the page does today.
-
-1. **Should a 3-tile jump get onto a 3-tile ledge?** Usually it doesn't, even corrected. The hero has to
-   be above the ledge on two frames running, and the correction only lifts the highest one there. It
-   could aim for two, and overshoot the height by a little more.
-2. **Should a frame count if it rests on an exact tie with an edge?** Ties are decided exactly. Round
-   numbers give many, and a game's floats decide them either way, so its window can be a frame shorter
-   or up to three longer. The page could mark those frames.
-3. **Should the hero drop on the step that takes it off the ledge?** It drops on the next. A game that
-   tests the ground after it moves drops sooner, and can lose the last frame of coyote time.
-4. **Is a step that leaves the near ledge and comes down past its top too early?** It's counted so, and
-   the hero is drawn level with the ledge but beyond its edge. That can cost a frame on a drop to a
-   lower ledge. It could have an outcome of its own, like clipping the corner.
-5. **Should the correction keep the faster fall?** It changes the falling gravity to land on time, so
-   that can be 10% gentler or 40% harder than was asked for, and further off in a jump of very few
-   frames. The page doesn't point that out. It could tune both gravities together.
-6. **What should letting go do if a tap outlasts the rise?** It gets the hardest release, even with a tap
-   height of 100%, so a quicker tap is cut short. It could leave gravity as it is.
-7. **Should a preset keep the frame rate?** It sets 60, or 30 for Retro.
-8. **Should a damaged link say so?** What can't be read gets its default, with no warning.
-
 ## Using it
 
 1. Set the jump, the hero, the gap and your game loop, or start from a preset. The far ledge can be
@@ -56,15 +33,29 @@ The spec doesn't settle these. Each says what the page does today.
 - **Hitting the side is never a landing,** even on the way up, when some games would let the hero
   slide up the wall. Nor is passing the ledge's edge and its top in the same step, since engines
   disagree about that. The page calls it clipping the corner.
+- **A landing takes two frames at or above the ledge's top,** so a 3-tile jump may not get onto a
+  3-tile ledge, even corrected. If no takeoff lands, and a held jump from the ground has one such frame
+  or none with the selected constants, the page says so, and that the ledge is too high at any gap
+  width. It never says that of a ledge that a takeoff lands on, even with part of the hero.
 - **The takeoff window is the exact number of frames on which a press clears the gap.** The hero starts
   its run-up on frame 0 at full speed, and has one jump. A jump that comes back down on the near ledge
-  fails, and so does falling two tiles below the lower ledge. The hero starts to fall after its first
-  frame off the ledge, and coyote time counts from that frame. A step that leaves the near ledge and
-  comes down past its top counts as coming back down on it.
+  fails, and so does falling two tiles below the lower ledge. The hero drops on the step after the one
+  that takes it off the ledge, and coyote time counts from its first frame off it. A step that leaves
+  the near ledge and comes down past its top is too early, like any that comes back down on it.
+- **Ties with an edge are decided exactly, and aren't marked.** A line by the strips says that the count
+  is for this run-up, and that a real game can gain or lose a few frames at the window's ends.
 - **The correction** keeps the rising gravity, and tunes the other three constants. The held jump then
   passes your height by less than 0.003 tiles, and lands on the frame that's nearest to your duration.
   Letting go multiplies gravity by 10 at most, and the page says when a tap can't be as low as you
   asked.
+- **The correction lands on time by changing only the falling gravity,** and owns up to it. With
+  corrected constants, the page divides falling by rising gravity, and rounds to two decimals, halves
+  up. If that isn't the Faster fall setting, it gives both figures.
+- **A preset sets its own frame rate,** which is 60, or 30 for Retro.
+- **A damaged link says so.** That's one with a word that the page doesn't know, or with a setting whose
+  value is missing, unreadable or out of limits. The notice names each such setting, which keeps its
+  default, and stays until it's dismissed or the design changes. A setting that's left out is no
+  damage, and a link that the page wrote is never called damaged.
 
 The count is for this run-up and a fixed time step. A player who starts from somewhere else, or a game
 whose floats round an exact tie with a ledge the other way, can gain or lose a frame at each tie. A tie

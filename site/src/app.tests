@@ -1,7 +1,7 @@
 import test_tabs { BrowserTab, css, open_tab, role, wait }
 import ./rules/design { Design, Setting }
 import ./rules/link
-import ./steps { enter, open_small_design }
+import ./steps { enter, open_small_design, text_of }
 
 with test_tabs
 
@@ -59,6 +59,31 @@ test "a jump that falls just short of the height isn't said to be as asked" {
   tab.click("Correct it")
   expect accuracy(tab)
     == "At 50 fps, a held jump really goes 3 tiles high and lasts 25 frames, as you asked."
+}
+
+test "at a tap height of 100%, letting go leaves gravity as it is, even if a tap outlasts the rise" {
+  tab = open_tab("/?jump=duration~0.5~fall~1~tap_height~100~tap_time~300~tile_size~1")
+  for choice in ["Textbook", "Corrected"] {
+    tab.click(choice)
+    expect constants(tab)[1] == "96.000" and constants(tab)[3] == "96.000"
+    tab.click("Copy code")
+    expect (tab.copied() else "").contains("const RELEASE_GRAVITY = 96.000;")
+  }
+
+  tab.click("Textbook")
+  enter(tab, "Tap height", "95")
+  expect constants(tab)[3] == "960.000"
+}
+
+test "at a tap height of 100%, the corrected tap has the held jump's window" {
+  tab = open_tab("/?jump=tap_height~100~corrected")
+  expect constants(tab) == ["13.333", "28.559", "53.913", "28.559"]
+  expect text_of(tab, ".gap h2") == "Cleared by a held jump on frames 34 to 49"
+  expect text_of(tab, ".size b") == "16 frames | 16 frames"
+  for (frame, does_land) in [(33, false), (34, true), (49, true)] {
+    tab.type("Tapped takeoff frame", "{frame}")
+    expect text_of(tab, ".caption").contains("the hero lands") == does_land
+  }
 }
 
 test "an entry that can't be used is explained, and changes nothing" {

@@ -56,3 +56,8 @@ test "the default tap is corrected to half the height" {
   design = Design()
   expect peak(corrected(design), design.tap()).is_near(1.5, 0.002)
 }
+
+test "at a tap height of 100%, a press that's quicker than the tap rises as high as a held one" {
+  design = design_with([(:duration, 50), (:fall, 100), (:tap_height, 100), (:tap_time, 300)])
+  expect peak(corrected(design), :tapped(5)) == peak(corrected(design), :held)
+}

@@ -45,6 +45,13 @@ pub spec fn lands_on(physics: Physics, press: Press, frame: Int) -> Bool {
     and every earlier in 1..frame { height(physics, press, earlier) > 0 }
 }
 
+// Whether every press, however short, has the held jump's height on every frame.
+pub spec fn has_one_jump(physics: Physics) -> Bool {
+  every press: Press {
+    every frame: Int { height(physics, press, frame) == height(physics, :held, frame) }
+  }
+}
+
 // How much higher a hero will go, from a frame on which it has this speed.
 pub spec fn rise_left(physics: Physics, press: Press, frame: Int, upward: Int) -> Int {
   claim result >= 0

@@ -128,3 +128,16 @@ test "the window matches a plain model, for gaps around the limit of a jump" {
     expect_model_agrees(design)
   }
 }
+
+test "at a tap height of 100%, a press of any length has the held jump's arc and outcomes" (
+  sample: Sample,
+  length: u8,
+) {
+  set_time_limit(120s)
+  var design = sample.design()
+  design.set(:tap_height, 100)
+  physics = if design.is_corrected { tuning.corrected(design) } else { tuning.textbook(design) }
+  (level, press) = (Level(design, physics), Press.tapped(1 + Int(length) % design.air_frames()))
+  expect physics.arc(press) == physics.arc(:held)
+  expect outcomes(level, press) == outcomes(level, :held)
+}

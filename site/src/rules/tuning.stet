@@ -15,6 +15,7 @@ pub fn textbook(design: Design) -> Physics {
   claim result.constants == Ideal(design).constants() and ideal.suits(result.constants, design)
   claim result.order == design.order and result.frame_rate == design.frame_rate
   claim flight.leaves_the_ground(result)
+  claim if design.tap_height == 100 { flight.has_one_jump(result) }
 
   proof ideal.suits_its_design(design)
   Physics {
@@ -29,6 +30,7 @@ pub fn textbook(design: Design) -> Physics {
 pub fn corrected(design: Design) -> Physics {
   claim is_on_height(result, design) and is_tap_high_enough(result, design)
   claim flight.leaves_the_ground(result) and flight.lands_on(result, :held, design.air_frames())
+  claim if design.tap_height == 100 { flight.has_one_jump(result) }
 
   // Each search finds the best constant in its range.
   spec start = textbook(design).constants

@@ -44,6 +44,8 @@ been tried in Chromium.
   the near ledge and comes down past its top is too early, like any that comes back down on it.
 - **Ties with an edge are decided exactly, and aren't marked.** A line by the strips says that the count
   is for this run-up, and that a real game can gain or lose a few frames at the window's ends.
+- **At a Tap height of 100%, every press gives the same jump,** however short it is. Gravity once let go
+  equals rising gravity, textbook or corrected, however long the tap.
 - **The correction** keeps the rising gravity, and tunes the other three constants. The held jump then
   passes your height by less than 0.003 tiles, and lands on the frame that's nearest to your duration.
   Letting go multiplies gravity by 10 at most, and the page says when a tap can't be as low as you
@@ -80,7 +82,10 @@ tested, on generated designs and at the limits of the settings. The files are in
   jump (tuning.stet).
 - The correction keeps the rising gravity, and letting go multiplies that by 1 to 10. No slower launch,
   gentler fall or harder release in that range would meet its goal with 0.001 tiles to spare
-  (tuning.stet).
+  (tuning.stet). The release is only tuned for a tap height under 100%.
+- At 100%, gravity once let go equals rising gravity in both sets of constants, and every press has the
+  held jump's height on every frame of a jump on level ground (tuning.stet). That the two strips then
+  match is only tested.
 - A jump that's called "as you asked" does reach your height, and lands on that frame (report.stet).
   That every corrected jump is called so is only tested.
 
@@ -107,7 +112,7 @@ tested, on generated designs and at the limits of the settings. The files are in
 
 ## What's only tested
 
-- The textbook's gravity for letting go, and the ideal curves that are drawn.
+- The textbook's gravity for letting go of a tap under 100%, and the ideal curves that are drawn.
 - That a corrected tap is within 0.003 tiles of its height unless it has the hardest release.
 - Reading what's typed, and that a link or Back gives back the design that it was made from.
 - All that the page shows and does, including that it hands the rules the right design, constants and

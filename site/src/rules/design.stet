@@ -150,6 +150,9 @@ pub fn Design.tap_frames(self) -> Int {
   max(1, (@tap_time * @frame_rate + 500) / 1000)
 }
 
+// A tap that's as high as a held jump asks for one height, however soon the button is let go.
+pub fn Design.has_fixed_height(self) -> Bool { @tap_height == 100 }
+
 pub fn Design.tap(self) -> Press {
   claim result is :tapped(frames) and frames == @tap_frames() and frames >= 1
 

@@ -48,7 +48,9 @@ pub spec fn lands_on(physics: Physics, press: Press, frame: Int) -> Bool {
 // Whether every press, however short, has the held jump's height on every frame.
 pub spec fn has_one_jump(physics: Physics) -> Bool {
   every press: Press {
-    every frame: Int { height(physics, press, frame) == height(physics, :held, frame) }
+    every frame: Int {
+      height(physics, press, frame) == height(physics, :held, frame)
+    }
   }
 }
 

@@ -54,7 +54,7 @@ pub fn Ideal.new(design: Design) -> Ideal {
     launch_speed,
     rise_gravity,
     fall_gravity: rise_gravity * design.number(:fall),
-    release_gravity: rise_gravity * release,
+    release_gravity: if design.has_fixed_height() { rise_gravity } else { rise_gravity * release },
     frame_rate,
   }
 }

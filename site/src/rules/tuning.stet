@@ -15,14 +15,17 @@ pub fn textbook(design: Design) -> Physics {
   claim result.constants == Ideal(design).constants() and ideal.suits(result.constants, design)
   claim result.order == design.order and result.frame_rate == design.frame_rate
   claim flight.leaves_the_ground(result)
-  claim if design.tap_height == 100 { flight.has_one_jump(result) }
+  claim if design.tap_height == 100 { has_plain_release(result) and flight.has_one_jump(result) }
 
-  proof ideal.suits_its_design(design)
-  Physics {
+  physics = Physics {
     constants: Ideal(design).constants(),
     order: design.order,
     frame_rate: design.frame_rate,
   }
+
+  proof ideal.suits_its_design(design)
+  proof flight.plain_release_gives_one_jump(physics)
+  physics
 }
 
 // Keeps the textbook's rise gravity, and tunes the other three constants against the stepped jump.
@@ -30,7 +33,7 @@ pub fn textbook(design: Design) -> Physics {
 pub fn corrected(design: Design) -> Physics {
   claim is_on_height(result, design) and is_tap_high_enough(result, design)
   claim flight.leaves_the_ground(result) and flight.lands_on(result, :held, design.air_frames())
-  claim if design.tap_height == 100 { flight.has_one_jump(result) }
+  claim if design.tap_height == 100 { has_plain_release(result) and flight.has_one_jump(result) }
 
   // Each search finds the best constant in its range.
   spec start = textbook(design).constants
@@ -38,22 +41,29 @@ pub fn corrected(design: Design) -> Physics {
   claim result.constants.rise_gravity == start.rise_gravity
   claim has_gentlest_launch(result, design.height * 10, 2 * start.launch_speed)
   claim has_gentlest_fall(result, design.air_frames(), 16 * start.fall_gravity)
-  claim has_hardest_release(result, design.tap(), design.height * design.tap_height / 10)
+  claim if design.tap_height < 100 {
+    has_hardest_release(result, design.tap(), design.height * design.tap_height / 10)
+  }
 
   var physics = textbook(design)
   physics.constants.launch_speed = launch_speed_for(physics, design.height * 10)
   spec launched = physics
   physics.constants.fall_gravity = fall_gravity_for(physics, design.air_frames())
   spec timed = physics
-  physics.constants.release_gravity =
-    release_gravity_for(physics, design.tap(), design.height * design.tap_height / 10)
+
+  // A jump of fixed height keeps the textbook's release, which leaves gravity as it is.
+  if not design.has_fixed_height() {
+    physics.constants.release_gravity =
+      release_gravity_for(physics, design.tap(), design.height * design.tap_height / 10)
+    proof release_is_hardest(physics, design.tap(), design.height * design.tap_height / 10)
+  }
 
   proof launch_is_gentlest(launched, physics, design.height * 10, 2 * start.launch_speed)
   proof fall_is_gentlest(timed, physics, design.air_frames(), 16 * start.fall_gravity)
-  proof release_is_hardest(physics, design.tap(), design.height * design.tap_height / 10)
   proof meets_its_height(design, start, physics)
   proof meets_its_tap(design, physics)
   proof lands_on_time(design, start, physics)
+  proof flight.plain_release_gives_one_jump(physics)
   physics
 }
 
@@ -68,6 +78,11 @@ spec fn is_tap_high_enough(physics: Physics, design: Design) -> Bool {
   peak = flight.peak(physics, design.tap())
   peak * 10_000 > design.height * design.tap_height * physics.tile()
     and peak <= flight.peak(physics, :held)
+}
+
+// Letting go leaves gravity as it is.
+spec fn has_plain_release(physics: Physics) -> Bool {
+  physics.constants.release_gravity == physics.constants.rise_gravity
 }
 
 // No slower launch passes the height. This one does, unless it's the fastest that may be tried.

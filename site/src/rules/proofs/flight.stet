@@ -80,6 +80,30 @@ pub proof fn rises_as_if_held(physics: Physics, press: Press, frame: Int, upward
   }
 }
 
+pub proof fn plain_release_gives_one_jump(physics: Physics) {
+  claim if physics.constants.release_gravity == physics.constants.rise_gravity {
+    has_one_jump(physics)
+  }
+
+  if physics.constants.release_gravity == physics.constants.rise_gravity {
+    prove every press: Press {
+      every frame: Int {
+        height(physics, press, frame) == height(physics, :held, frame)
+      }
+    } by {
+      moves_as_if_held(physics, press, frame)
+    }
+  }
+}
+
+proof fn moves_as_if_held(physics: Physics, press: Press, frame: Int) {
+  require physics.constants.release_gravity == physics.constants.rise_gravity
+  claim speed(physics, press, frame) == speed(physics, :held, frame)
+  claim height(physics, press, frame) == height(physics, :held, frame)
+
+  if frame > 0 { moves_as_if_held(physics, press, frame - 1) }
+}
+
 // How many frames begin with the hero on its way up.
 pub spec fn rise_frames(physics: Physics) -> Int {
   spec step = 2 * physics.constants.rise_gravity

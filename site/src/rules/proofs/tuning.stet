@@ -108,7 +108,8 @@ proof fn is_fast_enough(physics: Physics, height: Int) {
 proof fn meets_its_tap(design: Design, tuned: Physics) {
   spec goal = design.height * design.tap_height / 10
 
-  require passes(tuned, :held, design.height * 10), has_hardest_release(tuned, design.tap(), goal)
+  require passes(tuned, :held, design.height * 10)
+  require has_plain_release(tuned) or has_hardest_release(tuned, design.tap(), goal)
 
   claim is_tap_high_enough(tuned, design)
 

@@ -51,3 +51,14 @@ test "the code says how much coyote time was counted on" {
   enter(tab, "Coyote time", "3")
   expect copy_code(tab).contains("// Allow one for 3 frames after the hero runs off a ledge.")
 }
+
+test "the GDScript and the C# say to keep the vertical speed in a 64-bit float" {
+  tab = open_small_design()
+  for (language, comment) in [("GDScript", "#"), ("C#", "//")] {
+    tab.click(language)
+    for order in ["Velocity first", "Position first", "Averaged"] {
+      tab.click(order)
+      expect copy_code(tab).contains("\n{comment} Keep the hero's vertical speed in a 64-bit float")
+    }
+  }
+}

@@ -1,5 +1,6 @@
 // Runs the code that the page offers in real JavaScript and Python, with their rounded floats, and
-// checks that the hero is where the page says on every frame.
+// checks that the hero is where the page says on every frame. It also checks that the hero's
+// vertical speed is what has to have 64 bits, and that its height needn't.
 import exec
 import /site/src/rules/design { Design }
 import /site/src/rules/link
@@ -41,6 +42,10 @@ fn command(language: Language, code: Str, frames: Int, held_frames: Int) -> List
   }
 }
 
+fn run(words: List<Text>) -> List<F64> {
+  exec.output(exec.any_command(words), timeout: 60s).lines().filter_map(line => line.to_float())
+}
+
 fn agrees(design: Design, target: Target, press: Press) -> Bool {
   physics = if design.is_corrected { tuning.corrected(design) } else { tuning.textbook(design) }
   arc = physics.arc(press)
@@ -53,10 +58,33 @@ fn agrees(design: Design, target: Target, press: Press) -> Bool {
   held_frames = if press is :tapped(frames) { frames } else { arc.air_frames() }
   words =
     command(target.language, snippet.write(design, physics, target), arc.air_frames(), held_frames)
-  printed =
-    exec.output(exec.any_command(words), timeout: 60s).lines().filter_map(line => line.to_float())
+  printed = run(words)
   printed.size == expected.size
     and printed.size.all_below(i => printed[i].is_near(expected[i], 1e-6))
+}
+
+// How many tiles a held jump strays from the page's path before it lands, if the hero holds these
+// fields in 32-bit floats.
+fn stray(design: Design, narrow_fields: [Str]) -> F64 {
+  physics = if design.is_corrected { tuning.corrected(design) } else { tuning.textbook(design) }
+  arc = physics.arc(:held)
+  code = """
+    {snippet.write(design, physics, Target { language: :javascript, is_y_down: false })}
+    const wideStep = step;
+    step = (hero, jumps, held) => \{
+      wideStep(hero, jumps, held);
+      {narrow_fields.map(field => "hero.{field} = Math.fround(hero.{field});").join(" ")}
+    };
+    """
+
+  printed = run(command(:javascript, code, arc.air_frames(), arc.air_frames()))
+  var worst = 0.0
+  for frame in 1..arc.air_frames() {
+    height = printed[frame - 1] / design.number(:tile_size)
+    worst = max(worst, (height - physics.tiles(arc.heights[frame])).abs())
+  }
+
+  worst
 }
 
 // In the first three, the hero's speed comes to exactly zero at the top, where floats are a hair
@@ -83,10 +111,20 @@ fn designs() -> List<Design> {
 
 fn main() -> u8 {
   var failures = 0
+  if not stray(link.read("duration~0.75~fall~4"), ["y", "vy"]).is_near(0.28, 0.001) {
+    Log.line("the README's example of a 32-bit speed doesn't stray by 0.28 tiles")
+    failures += 1
+  }
+
   for start in designs() {
     for order in Order.all {
       var design = copy start
       design.set_order(order)
+      if stray(design, ["y"]) > 0.001 {
+        Log.line("a 64-bit speed isn't enough for {link.write(design)}")
+        failures += 1
+      }
+
       for language in [Language.javascript, Language.python] {
         for (is_y_down, press) in [(true, Press.held), (false, design.tap()), (false, Press.held)] {
           if agrees(design, Target { language, is_y_down }, press) { continue }

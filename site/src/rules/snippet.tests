@@ -7,11 +7,28 @@ fn code(design: Design, language: Language, is_y_down: Bool) -> Text {
   write(design, tuning.textbook(design), Target { language, is_y_down })
 }
 
-test "the GDScript differs from the Python only in its keywords and tabs" (
+fn is_about_floats(line: Str) -> Bool { line.contains("vertical speed in a 64-bit float") }
+
+fn without_float_comment(text: Str) -> Text {
+  text.lines().filter(line => not is_about_floats(line)).join("\n")
+}
+
+test "code in any language that may hold a speed in 32 bits has one comment that asks for 64" (
   sample: Sample,
   is_y_down: Bool,
 ) {
-  gdscript = code(sample.design(), :gdscript, is_y_down)
+  for language in Language.all {
+    found = code(sample.design(), language, is_y_down).lines().filter(line => is_about_floats(line))
+    expect found.size == if language is :javascript | :python { 0 } else { 1 }
+    expect found.all(line => line.starts_with("{language.comment} "))
+  }
+}
+
+test "the GDScript differs from the Python only in that comment, its keywords and its tabs" (
+  sample: Sample,
+  is_y_down: Bool,
+) {
+  gdscript = without_float_comment(code(sample.design(), :gdscript, is_y_down))
   expect gdscript.lines().count(line => line.starts_with("const ")) == 7
   expect gdscript.contains("\nfunc step(") and gdscript.contains("\n\tvar gravity = ")
   expect gdscript
@@ -22,11 +39,11 @@ test "the GDScript differs from the Python only in its keywords and tabs" (
     == code(sample.design(), :python, is_y_down)
 }
 
-test "the C# differs from the JavaScript only in its types and indents" (
+test "the C# differs from the JavaScript only in that comment, its types and its indents" (
   sample: Sample,
   is_y_down: Bool,
 ) {
-  csharp = code(sample.design(), :csharp, is_y_down)
+  csharp = without_float_comment(code(sample.design(), :csharp, is_y_down))
   expect csharp.lines().count(line => line.starts_with("const double ")) == 7
   expect csharp.contains("\nvoid Step(") and csharp.contains("\n    double gravity = ")
   expect csharp

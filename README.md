@@ -61,7 +61,10 @@ been tried in Chromium.
 
 The count is for this run-up and a fixed time step. A player who starts from somewhere else, or a game
 whose floats round an exact tie with a ledge the other way, can gain or lose a frame at each tie. A tie
-at the top of the jump is safe with the page's code, which treats a speed under a millionth as zero.
+at the top of the jump is only safe if you **keep the hero's vertical speed in a 64-bit float,** as a
+comment in the GDScript and the C# says. The page's code treats a speed under a millionth as zero, and
+the 32-bit floats in many engines' vectors can be off by more than that. In those, a textbook jump of
+3 tiles, 0.75 s and a 4× fall strays 0.28 tiles from the page's path.
 
 ## What's proved
 
@@ -120,8 +123,9 @@ tested, on generated designs and at the limits of the settings. The files are in
   compare its strips with the rules for each preset, and play the game. The window is also compared
   with a plain model, and the hero is checked to be in the picture, on generated designs.
 - The JavaScript and Python code, which test/snippets.stet runs with both sets of constants, and
-  compares with the page on every frame of a jump. The GDScript and C# are compared with those as text,
-  but have never been compiled.
+  compares with the page on every frame of a jump. It also runs the JavaScript with a 32-bit height,
+  which does no harm, and a 32-bit speed, which does. The GDScript and C# are compared with those as
+  text, but have never been compiled.
 
 ## The code
 

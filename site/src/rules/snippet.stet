@@ -76,6 +76,13 @@ fn step_function(design: Design, order: Order, target: Target) -> List<Text> {
     )
   }
 
+  // These languages' vectors often hold 32-bit floats, whose rounding can exceed the still speed.
+  if language is :gdscript | :csharp {
+    lines.push(
+      "{language.comment} Keep the hero's vertical speed in a 64-bit float. Many vectors hold only 32 bits."
+    )
+  }
+
   lines.push(signature(language))
   for line in body { lines.push("{language.indent}{line}") }
   if language is :javascript | :csharp { lines.push("}") }

@@ -91,6 +91,8 @@ tested, on generated designs and at the limits of the settings. The files are in
   match is only tested.
 - A jump that's called "as you asked" does reach your height, and lands on that frame (report.stet).
   That every corrected jump is called so is only tested.
+- A changed fall is reported just when the constants are corrected and their rounded ratio isn't the
+  setting, and the figure is that ratio (report.stet). Printing it is only tested.
 
 **A run**
 - Each update order moves the hero by the speed that its name says, under the gravity for rising,

@@ -86,6 +86,23 @@ test "at a tap height of 100%, the corrected tap has the held jump's window" {
   }
 }
 
+test "the correction owns up to a changed fall, and the textbook has none to own up to" {
+  for (settings, expected) in [
+    ("", "To land on time, the fall is 1.89×. You asked for 1.8×."),
+    ("duration~0.3~fall~4~frame_rate~20", "To land on time, the fall is 7.01×. You asked for 4×."),
+  ] {
+    tab = open_tab("/?jump={settings}")
+    expect text_of(tab, ".changed-fall") == ""
+    tab.click("Corrected")
+    expect text_of(tab, ".constants .changed-fall") == expected
+  }
+}
+
+test "nothing is said of a corrected fall that rounds to the one that was asked for" {
+  tab = open_tab("/?jump=duration~0.5~fall~1~corrected")
+  expect constants(tab)[1..3] == ["96.000", "96.103"] and text_of(tab, ".changed-fall") == ""
+}
+
 test "an entry that can't be used is explained, and changes nothing" {
   tab = open_tab("/")
   before = constants(tab)

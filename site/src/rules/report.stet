@@ -35,6 +35,25 @@ pub fn held_height(design: Design, physics: Physics) -> Text {
   "just under {peak}"
 }
 
+// The falling gravity over the rising, in hundredths, if the correction has moved that from the
+// faster fall that was asked for.
+pub fn changed_fall(design: Design, physics: Physics) -> Int? {
+  spec fall = physics.constants.fall_gravity
+  spec rise = physics.constants.rise_gravity
+  claim (result is not none)
+    == (design.is_corrected and not rounds_to(100 * fall, rise, design.fall))
+  claim if result is some(hundredths) { rounds_to(100 * fall, rise, hundredths) }
+
+  constants = physics.constants
+  ratio = (200 * constants.fall_gravity + constants.rise_gravity) / (2 * constants.rise_gravity)
+  if design.is_corrected and ratio != design.fall { ratio } else { none }
+}
+
+// Whether a quotient's nearest whole number is this one, with halves going up.
+spec fn rounds_to(dividend: Int, divisor: Int, whole: Int) -> Bool {
+  (2 * whole - 1) * divisor <= 2 * dividend < (2 * whole + 1) * divisor
+}
+
 // Neighboring takeoff frames that all end the same way.
 pub data Stretch { first: Int, last: Int, outcome: Outcome }
 

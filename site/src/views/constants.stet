@@ -21,6 +21,7 @@ pub view ConstantsCard() {
       <Figure name="Gravity once let go" value={@constants.release_gravity} unit="tiles/s²"/>
     </dl>
     <Accuracy/>
+    <ChangedFall/>
     <TapLimit/>
   </section>
 }
@@ -59,6 +60,15 @@ view Accuracy() {
     if not is_on_target and not design.is_corrected {
       <button class="link" on.click={workbench.set_corrected(true)}>"Correct it"</button>
     }
+  </p>
+}
+
+view ChangedFall() {
+  design = workbench.design
+  fall = report.changed_fall(design, workbench.physics) else return
+
+  <p class="note changed-fall">
+    "To land on time, the fall is {wording.setting_value(:fall, fall)}×. You asked for {wording.setting_value(:fall, design.fall)}×."
   </p>
 }
 

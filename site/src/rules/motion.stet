@@ -132,4 +132,6 @@ pub fn Physics.arc(self, press: Press) -> Arc {
 
 pub fn Arc.peak(self) -> Int { @heights.max() else 0 }
 
+pub fn Arc.frames_at_or_above(self, height: Int) -> Int { @heights.count(it => it >= height) }
+
 pub fn Arc.air_frames(self) -> Int { @heights.size - 1 }

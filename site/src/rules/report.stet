@@ -131,6 +131,19 @@ pub fn window_frames(outcomes: [Outcome]) -> Text {
   "{noun} {ranges.join(" and ")}"
 }
 
+// If the far ledge is too high to land on, how many frames a held jump has at or above its top.
+// `outcomes` are those of every takeoff, held and tapped.
+pub fn too_high(level: Level, outcomes: [Outcome]) -> Int? {
+  spec above = level.physics.arc(:held).heights.filter(it => it >= level.course.ledge_top).size
+  spec has_landing = outcomes.has(:cleared) or outcomes.has(:toehold)
+  claim (result is not none) == (above < 2 and not has_landing)
+  claim if result is some(frames) { frames == above }
+
+  if outcomes.any(it => it is :cleared | :toehold) { return none }
+  frames = level.physics.arc(:held).frames_at_or_above(level.course.ledge_top)
+  if frames < 2 { frames } else { none }
+}
+
 // A rule of thumb for how hard a window is to hit.
 pub fn difficulty(window_size: Int, frame_rate: Int) -> Str {
   if window_size == 1 { return "frame-perfect" }

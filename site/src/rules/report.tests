@@ -1,3 +1,4 @@
+import ./design { Setting }
 import ./samples { Sample, design_with }
 import ./takeoffs { Attempt }
 import ./tuning
@@ -52,6 +53,32 @@ test "the fall is rounded to two decimals, with halves going up" {
   for (gravity, expected) in [(17_949, some(179)), (17_950, none), (18_049, none), (18_050, 181)] {
     physics.constants.fall_gravity = gravity
     expect changed_fall(design, physics) == expected
+  }
+}
+
+test "a ledge that's called too high is landed on at no gap width, held or tapped" (
+  sample: Sample,
+  is_tap_high: Bool,
+) {
+  set_time_limit(120s)
+
+  // The close calls are a tap that's nearly a held jump, and the lowest ledge that's too high.
+  var design = sample.design()
+  if is_tap_high { design.set(:tap_height, 99) }
+  design.set(:frame_rate, 20 + design.frame_rate % 41)
+  physics = if design.is_corrected { tuning.corrected(design) } else { tuning.textbook(design) }
+  second_highest = physics.arc(:held).heights.sorted().reversed()[1]
+  ledge = second_highest / physics.ticks(10) + 1
+  if not Setting.ledge.allows(ledge) { return }
+
+  design.set(:ledge, ledge - 1)
+  expect too_high(Level(design, physics), []) is none
+  design.set(:ledge, ledge)
+  for gap in [50, 120, 300, design.gap] {
+    design.set(:gap, gap)
+    level = Level(design, physics)
+    outcomes = takeoffs.outcomes(level, :held) + takeoffs.outcomes(level, design.tap())
+    expect too_high(level, outcomes) is some(0 | 1)
   }
 }
 

@@ -11,6 +11,7 @@ import ./transport { SlowSwitch, Transport }
 pub view GapCard() {
   <section class="card gap">
     <header><Verdict/><div class="row"><SlowSwitch/><gamepad.PlayButton/></div></header>
+    <TooHigh/>
     <div class="screen">
       <div class="picture">
         <Stage/>
@@ -46,6 +47,16 @@ view Verdict() {
       }
     }
   </h2>
+}
+
+view TooHigh() {
+  outcomes = workbench.outcomes(:held) + workbench.outcomes(:tapped)
+  frames = report.too_high(workbench.level, outcomes) else return
+
+  <p class="note too-high">
+    <b>"The ledge is too high for this jump at any gap width."</b>
+    " Landing takes two frames with the hero's feet at or above its top, and this jump has {if frames == 0 { "none" } else { "one" }}."
+  </p>
 }
 
 view Legend() {

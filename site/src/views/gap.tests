@@ -152,6 +152,39 @@ test "the correction isn't offered if it would only give a toehold" {
   expect text_of(tab, ".gap h2") == "Not cleared on any frame, held or tapped"
 }
 
+fn too_high_with(frames: Str) -> Text {
+  "The ledge is too high for this jump at any gap width. Landing takes two frames with the hero's feet at or above its top, and this jump has {frames}."
+}
+
+test "a ledge that's too high at any gap width says so, and how many frames the jump has above it" {
+  for (settings, frames) in [("duration~0.9~gap~3~ledge~3~corrected", "one"), ("ledge~4", "none")] {
+    tab = open_tab("/?jump={settings}")
+    expect text_of(tab, ".gap h2") == "Not cleared on any frame, held or tapped"
+    expect text_of(tab, ".gap header + .too-high") == too_high_with(frames)
+  }
+}
+
+test "a ledge with two frames above it isn't too high, and a narrower gap clears it" {
+  tab = open_tab("/?jump=ledge~3~corrected")
+  expect text_of(tab, ".gap h2") == "Not cleared on any frame, held or tapped"
+  expect text_of(tab, ".too-high") == ""
+  enter(tab, "Gap width", "3")
+  expect text_of(tab, ".gap h2") == "Cleared by a held jump on frame 41"
+  expect text_of(tab, ".too-high") == ""
+}
+
+test "a frame that's level with the top counts, and the selected constants decide" {
+  // The textbook jump has two frames at just 1.5 tiles.
+  tab = open_small_design()
+  enter(tab, "Gap width", "10")
+  enter(tab, "Ledge height", "1.5")
+  expect text_of(tab, ".too-high") == ""
+  enter(tab, "Ledge height", "1.51")
+  expect text_of(tab, ".too-high") == too_high_with("none")
+  tab.click("Corrected")
+  expect text_of(tab, ".too-high") == ""
+}
+
 test "a click anywhere in a cell picks that frame, and the mark moves onto it" {
   tab = open_small_design()
   strip = css(".strip.tapped .cells")

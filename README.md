@@ -114,6 +114,10 @@ tested, on generated designs and at the limits of the settings. The files are in
   If it's still on the near ledge, it has either got across or run into a higher one (takeoffs.stet).
 - A strip's stretches give each frame its own outcome, and the ranges in the headline are exactly the
   window (report.stet). Printing and drawing them is only tested.
+- A ledge is called too high just when no takeoff lands on it, even in part, and the held jump has fewer
+  than two frames at or above its top (report.stet). No held jump then lands on it at any gap width.
+  Nor does a tap, unless falling or letting go has less gravity than rising (takeoffs.stet). The
+  correction can make the fall that gentle, and those taps are only tested.
 
 ## What's only tested
 
@@ -135,7 +139,7 @@ In site/src, rules/ has the arithmetic and its claims, and no state. workbench.s
 game.stet have the state, and views/ draws it.
 
 rules/flight.stet defines a jump a second time, for the claims to compare the code with, so don't merge
-it with motion.stet. rules/proofs/ has the lemmas behind the correction. They rely on the limits of the
+it with motion.stet. rules/proofs/ has the lemmas. Those behind the correction rely on the limits of the
 height, the time, the faster fall and the frame rate, so widening one of those may need new bounds.
 
 The page uses Stet's look, data table, code view, tabs, toasts, tooltips and icons. It leaves out

@@ -54,6 +54,13 @@ pub spec fn has_one_jump(physics: Physics) -> Bool {
   }
 }
 
+// Whether a ledge is raised, and a held jump is never at or above its top on two frames running.
+pub spec fn is_too_low_for(physics: Physics, top: Int) -> Bool {
+  top > 0 and every frame: Int {
+    min(height(physics, :held, frame), height(physics, :held, frame + 1)) < top
+  }
+}
+
 // How much higher a hero will go, from a frame on which it has this speed.
 pub spec fn rise_left(physics: Physics, press: Press, frame: Int, upward: Int) -> Int {
   claim result >= 0

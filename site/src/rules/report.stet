@@ -139,9 +139,17 @@ pub fn too_high(level: Level, outcomes: [Outcome]) -> Int? {
   claim (result is not none) == (above < 2 and not has_landing)
   claim if result is some(frames) { frames == above }
 
+  // No gap width would help, as takeoffs.outcomes claims of any such ledge.
+  claim if result is not none and flight.leaves_the_ground(level.physics) {
+    flight.is_too_low_for(level.physics, level.course.ledge_top)
+  }
+
   if outcomes.any(it => it is :cleared | :toehold) { return none }
-  frames = level.physics.arc(:held).frames_at_or_above(level.course.ledge_top)
-  if frames < 2 { frames } else { none }
+  arc = level.physics.arc(:held)
+  frames = arc.frames_at_or_above(level.course.ledge_top)
+  if frames >= 2 { return none }
+  proof flight.lacks_two_frames(level.physics, arc.heights, level.course.ledge_top)
+  frames
 }
 
 // A rule of thumb for how hard a window is to hit.

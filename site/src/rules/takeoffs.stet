@@ -1,8 +1,10 @@
 // Tries a jump from every frame on which there can be one, and finds those that clear the gap.
 import ./course { Course, Outcome, Spot }
 import ./flight
-import ./motion { Press }
+import ./motion { Physics, Press }
 import ./run { Level, Run }
+
+part proofs/takeoffs
 
 // A scripted player, who presses the button on frame `takeoff`.
 pub data Attempt { takeoff: Int, press: Press }
@@ -30,6 +32,15 @@ spec fn ends_in(level: Level, attempt: Attempt, outcome: Outcome) -> Bool {
 
 spec fn is_in_the_open(course: Course, spot: Spot) -> Bool {
   spot.height > if spot.front > course.far_edge { course.ledge_top } else { course.pit_floor }
+}
+
+// Whether the far ledge is too high for a held jump, and this press goes no higher. A tap starts to
+// fall sooner, so it could catch up if the fall were gentler than the rise.
+spec fn is_out_of_reach(level: Level, press: Press) -> Bool {
+  constants = level.physics.constants
+  flight.is_too_low_for(level.physics, level.course.ledge_top)
+    and (press == :held
+      or min(constants.release_gravity, constants.fall_gravity) >= constants.rise_gravity)
 }
 
 // Every frame of an attempt, from the start to its outcome.
@@ -102,6 +113,11 @@ pub fn outcomes(level: Level, press: Press) -> List<Outcome> {
       == if level.course.ledge_top > 0 { Outcome.hit_side } else { Outcome.cleared }
   }
 
+  // A ledge that's too high gives no landing, whatever the gap, the hero and its run-up.
+  claim if is_out_of_reach(level, press) {
+    every outcome in result { outcome is not :cleared | :toehold }
+  }
+
   claim terminates
 
   var found = List<Outcome>()
@@ -125,6 +141,11 @@ pub fn outcomes(level: Level, press: Press) -> List<Outcome> {
       ends_in(level, Attempt { takeoff, press }, outcome)
     }
 
+    invariant if is_out_of_reach(level, press) {
+      is_kept_off(level, no_jump, approach)
+        and every outcome in found { outcome is not :cleared | :toehold }
+    }
+
     attempt = Attempt { takeoff: approach.frame, press }
     proof shares_run_up(level, attempt, approach.frame)
     found.push(finish(level, approach, attempt))
@@ -138,16 +159,21 @@ fn finish(level: Level, start: Run, attempt: Attempt) -> Outcome {
   proved require start.frame >= 0 and start == played(level, attempt, start.frame)
   proved require level.is_in_step(start)
   claim ends_in(level, attempt, result)
+  spec is_hopeless = is_out_of_reach(level, attempt.press) and is_kept_off(level, attempt, start)
+  claim if is_hopeless { result is not :cleared | :toehold }
   claim terminates
 
   var run = start
   loop {
     invariant run.frame >= 0 and run == played(level, attempt, run.frame)
     invariant level.is_in_step(run)
+    invariant if is_hopeless { is_kept_off(level, attempt, run) }
     decreases (level.chance_left(run), run.speed_left(), level.height_left(run))
 
     if run.outcome is some(outcome) { return outcome }
+    spec before = run
     run = level.advance(run, attempt.is_down(run.frame))
+    proof stays_kept_off(level, attempt, before, run)
   }
 }
 

@@ -158,3 +158,43 @@ proof fn stays_down(physics: Physics, frame: Int) {
 
   if frame > 1 { stays_down(physics, frame - 1) }
 }
+
+// The frames up to the landing are the only ones that are off the ground, so it's enough to count
+// those.
+pub proof fn lacks_two_frames(physics: Physics, heights: [Int], top: Int) {
+  require every frame, reached in heights { reached == height(physics, :held, frame) }
+  require lands_on(physics, :held, heights.size - 1), heights.count(it => it >= top) < 2
+  claim if leaves_the_ground(physics) { is_too_low_for(physics, top) }
+
+  if not leaves_the_ground(physics) { return }
+  counts_two(heights, top, 0)
+  prove top > 0
+  prove every frame: Int {
+    min(height(physics, :held, frame), height(physics, :held, frame + 1)) < top
+  } by {
+    if height(physics, :held, frame + 1) >= top {
+      was_in_the_air(physics, frame + 1)
+      counts_two(heights, top, frame)
+    }
+  }
+}
+
+proof fn counts_two(heights: [Int], top: Int, frame: Int) {
+  claim if 0 <= frame < heights.size - 1 and heights[frame] >= top and heights[frame + 1] >= top {
+    heights.count(it => it >= top) >= 2
+  }
+
+  if 0 <= frame < heights.size - 1 {
+    count_join(heights[..frame + 1], heights[frame + 1..], it => it >= top)
+  }
+}
+
+pub proof fn takes_a_step(physics: Physics, frame: Int) {
+  require frame >= 0
+
+  spec upward = speed(physics, :held, frame)
+  spec pull = gravity(physics, :held, frame, upward)
+  claim speed(physics, :held, frame + 1) == upward - 2 * pull
+  claim height(physics, :held, frame + 1)
+    == height(physics, :held, frame) + climb(physics.order, upward, pull)
+}

@@ -42,6 +42,11 @@ test "the strips and the counts match the takeoffs worked by hand" {
   expect text_of(tab, ".size b") == "4 frames | 2 frames"
 }
 
+test "a line by the strips says how far to trust the count" {
+  expect text_of(open_small_design(), ".timeline .trust")
+    == "The count is for this run-up. A real game can gain or lose a few frames at the window's ends."
+}
+
 // The small design has a tap of one frame, a hero of one tile and so on, which can hide a slip.
 test "the page shows what the proved rules give for each preset, with either set of constants" {
   set_time_limit(120s)

@@ -93,6 +93,8 @@ button[aria-pressed="true"] { border-color: var(--jump); background: var(--jump)
   }
 }
 
+.trust { color: var(--muted-foreground); font-size: 0.78rem }
+
 @media (width < 36rem) {
   .strip { grid-template-columns: 4.8rem minmax(0, 1fr); gap: 0.2rem 0.7rem }
   .cells { grid-area: 2 / 1 / 3 / 3; height: 2rem; margin-bottom: 0.3rem }

@@ -38,6 +38,9 @@ pub view Timeline() {
         }
       </ul>
     </div>
+    <small class="trust">
+      "The count is for this run-up. A real game can gain or lose a few frames at the window's ends."
+    </small>
   </div>
 }
 

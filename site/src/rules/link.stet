@@ -17,8 +17,7 @@ pub fn read(text: Str) -> Design {
   var design = Design()
   words = text.split('~').list()
   for i, word in words {
-    if Setting.from_name(word) is some(setting)
-        and setting.read(words.get(i + 1) else "") is some(value) {
+    if Setting.from_name(word) is some(setting) and value_after(setting, words, i) is some(value) {
       design.set(setting, value)
     }
 
@@ -28,4 +27,27 @@ pub fn read(text: Str) -> Design {
   design.set_corrected(words.has("corrected"))
   design.set_full_footing(words.has("footing"))
   design
+}
+
+fn value_after(setting: Setting, words: [Str], at: Int) -> Int? {
+  setting.read(try words.get(at + 1))
+}
+
+// If part of a link can't be read, the settings whose values can't. That's an empty list if the
+// only damage is a word that the page doesn't know.
+pub fn damage(text: Str) -> List<Setting>? {
+  if text.is_empty() { return none }
+  var unread = List<Setting>(), has_unknown_word = false
+  words = text.split('~').list()
+  for i, word in words {
+    if Setting.from_name(word) is some(setting) {
+      if value_after(setting, words, i) is none and not unread.has(setting) { unread.push(setting) }
+    } else {
+      is_value = i > 0 and Setting.from_name(words[i - 1]) is not none
+      is_switch = Order.from_name(word) is not none or word is "corrected" | "footing"
+      if not is_value and not is_switch { has_unknown_word = true }
+    }
+  }
+
+  if has_unknown_word or not unread.is_empty() { unread } else { none }
 }

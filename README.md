@@ -57,7 +57,8 @@ been tried in Chromium.
 - **A damaged link says so.** That's one with a word that the page doesn't know, or with a setting whose
   value is missing, unreadable or out of limits. The notice names each such setting, which keeps its
   default, and stays until it's dismissed or the design changes. A setting that's left out is no
-  damage, and a link that the page wrote is never called damaged.
+  damage, and a link that the page wrote is never called damaged. So a link that's cut after a whole
+  word or a usable number passes for a short one, but one that ends in `~` is damaged.
 
 The count is for this run-up and a fixed time step. A player who starts from somewhere else, or a game
 whose floats round an exact tie with a ledge the other way, can gain or lose a frame at each tie. A tie
@@ -124,6 +125,8 @@ tested, on generated designs and at the limits of the settings. The files are in
 - The textbook's gravity for letting go of a tap under 100%, and the ideal curves that are drawn.
 - That a corrected tap is within 0.003 tiles of its height unless it has the hardest release.
 - Reading what's typed, and that a link or Back gives back the design that it was made from.
+- Finding the damage in a link. That the page's own links have none is tested for every value of each
+  setting, and on generated designs, whose links are also cut at every length.
 - All that the page shows and does, including that it hands the rules the right design, constants and
   press, and turns their ticks back into tiles. Page tests read back its figures, tables and drawings,
   compare its strips with the rules for each preset, and play the game. The window is also compared

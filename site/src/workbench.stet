@@ -1,10 +1,12 @@
 // The design that's being edited, the attempt that's being looked at, and all that follows from
 // them.
 import router
+import widgets/toasts
 import ./rules/course { Outcome }
 import ./rules/design { Design, Setting }
 import ./rules/link
 import ./rules/motion { Order, Press }
+import ./rules/report
 import ./rules/run { Level }
 import ./rules/takeoffs { Attempt }
 import ./rules/tuning
@@ -14,7 +16,11 @@ pub table Jump | label: Str {
   tapped       | "Tapped"
 }
 
+// What a damaged link opened as, and the settings that couldn't be read from it.
+data Damage { design: Design, unread: List<Setting> }
+
 pub var design = linked_design()
+var damage = linked_damage()
 pub var jump = Jump.held
 var chosen_takeoff: Int? = none
 
@@ -91,6 +97,10 @@ fn show(another: Design) {
 
 fn linked_design() -> Design { link.read(router.query("jump") else "") }
 
+fn linked_damage() -> Damage? {
+  Damage { design: linked_design(), unread: try link.damage(router.query("jump") else "") }
+}
+
 fn address(design: Design) -> Href { "?jump={link.write(design)}" }
 
 pub fn update_address() { router.replace(address(@design)) }
@@ -98,7 +108,22 @@ pub fn update_address() { router.replace(address(@design)) }
 task follow_history {
   restart on router.url
 
-  if router.arrival == :back_forward { show(linked_design()) }
+  if router.arrival == :back_forward {
+    show(linked_design())
+    @damage = linked_damage()
+  }
+}
+
+// The toast goes when this restarts, so it lasts until it's dismissed or the design changes.
+task tell_of_damage {
+  restart on @design, @damage
+
+  if @damage is some(found) and found.design == @design {
+    notice = report.damaged_link(found.unread)
+    _ = await toasts.show_with_button(notice, "OK", kind: :warning, duration: 0s)
+  }
+
+  @damage = none
 }
 
 // The address is the only place where a design is kept. Browsers limit how often it may change, so

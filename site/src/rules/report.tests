@@ -1,4 +1,3 @@
-import ./design { Setting }
 import ./samples { Sample, design_with }
 import ./takeoffs { Attempt }
 import ./tuning

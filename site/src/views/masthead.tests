@@ -1,4 +1,4 @@
-import test_tabs { BrowserTab, open_tab, role, wait }
+import test_tabs { BrowserTab, css, open_tab, role, wait }
 import ../rules/presets { Preset }
 import ../steps { enter, text_of }
 
@@ -50,6 +50,73 @@ test "Back returns to the design that a preset replaced, after Undo has gone" {
   expect tab.value("Jump height") == "5" and not tab.is_visible("Undo")
   tab.back()
   expect tab.value("Jump height") == "7"
+}
+
+const damaged = "Part of this link couldn't be read, so this may not be the design that was sent."
+
+// The notice's words, without its buttons.
+fn notice(tab: BrowserTab) -> Text {
+  wait(1s)
+  tab.texts(css(".toast[data-kind=warning]")).map(text => text.cut_text(" OK").0).join("")
+}
+
+test "a damaged link names the settings that it lost, which keep their defaults" {
+  tab = open_tab("/?jump=height~4~gap~five~ledge~99")
+  expect ["Jump height", "Gap width", "Ledge height"].map(it => tab.value(it)) == ["4", "4", "1"]
+  expect notice(tab) == "{damaged} Check Gap width and Ledge height."
+  expect notice(open_tab("/?jump=height~4~gap")) == "{damaged} Check Gap width."
+  expect notice(open_tab("/?jump=height~4~correc")) == damaged
+  expect notice(open_tab("/?jump=fall~0~width~~run_up"))
+    == "{damaged} Check Faster fall, Hero width and Run-up."
+}
+
+test "a short link, no link and a link that the page wrote give no notice" {
+  for address in ["/?jump=height~4~corrected", "/", "/?jump=", "/?from=mail"] {
+    expect notice(open_tab(address)) == ""
+  }
+
+  tab = open_tab("/?jump=gap~five")
+  enter(tab, "Ledge height", "-1.25")
+  tab.click("Copy link")
+  tab.reload()
+  expect notice(tab) == "" and tab.value("Ledge height") == "-1.25"
+}
+
+test "the notice outlasts all that leaves the design alone, until it's dismissed" {
+  tab = open_tab("/?jump=gap~five")
+  tab.click("Tapped")
+  tab.click("Textbook")
+  tab.click("Copy link")
+  enter(tab, "Gap width", "wide")
+  wait(10m)
+  expect notice(tab) == "{damaged} Check Gap width."
+  tab.click(each("OK", "Dismiss"))
+  expect notice(tab) == ""
+  enter(tab, "Gap width", "5")
+  expect notice(tab) == ""
+}
+
+test "the notice goes when the design changes, and doesn't come back with the design" {
+  tab = open_tab("/?jump=height~4~gap~five~ledge~99")
+  expect notice(tab) != ""
+  match each("", "Corrected", "Averaged", "The whole hero must land on the ledge", "Floaty") {
+    "" => enter(tab, "Jump height", "5")
+    other => tab.click(other)
+  }
+
+  expect notice(tab) == ""
+  enter(tab, "Jump height", "4")
+  tab.click("Textbook")
+  expect notice(tab) == ""
+}
+
+test "going Back to a damaged link gives its notice again" {
+  tab = open_tab("/?jump=gap~five")
+  tab.visit("/?jump=gap~five#top")
+  enter(tab, "Gap width", "5")
+  expect notice(tab) == ""
+  tab.back()
+  expect notice(tab) == "{damaged} Check Gap width." and tab.value("Gap width") == "4"
 }
 
 type Move = edit_gap | click_preset | key_preset | undo | pause | linger

@@ -80,6 +80,7 @@ pub proof fn rises_as_if_held(physics: Physics, press: Press, frame: Int, upward
   }
 }
 
+// That holds of every press, and on every frame.
 pub proof fn plain_release_gives_one_jump(physics: Physics) {
   claim if physics.constants.release_gravity == physics.constants.rise_gravity {
     has_one_jump(physics)
@@ -167,28 +168,14 @@ pub proof fn lacks_two_frames(physics: Physics, heights: [Int], top: Int) {
   claim if leaves_the_ground(physics) { is_too_low_for(physics, top) }
 
   if not leaves_the_ground(physics) { return }
-  counts_two(heights, top, 0)
-  prove top > 0
   prove every frame: Int {
     min(height(physics, :held, frame), height(physics, :held, frame + 1)) < top
   } by {
-    if height(physics, :held, frame + 1) >= top {
-      was_in_the_air(physics, frame + 1)
-      counts_two(heights, top, frame)
-    }
+    if height(physics, :held, frame + 1) >= top { was_in_the_air(physics, frame + 1) }
   }
 }
 
-proof fn counts_two(heights: [Int], top: Int, frame: Int) {
-  claim if 0 <= frame < heights.size - 1 and heights[frame] >= top and heights[frame + 1] >= top {
-    heights.count(it => it >= top) >= 2
-  }
-
-  if 0 <= frame < heights.size - 1 {
-    count_join(heights[..frame + 1], heights[frame + 1..], it => it >= top)
-  }
-}
-
+// One frame of a held jump, for proofs that follow it beside a run.
 pub proof fn takes_a_step(physics: Physics, frame: Int) {
   require frame >= 0
 

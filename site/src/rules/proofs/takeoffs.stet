@@ -30,13 +30,7 @@ proof fn stays_kept_off(level: Level, attempt: Attempt, run: Run, next: Run) {
   if not is_out_of_reach(level, attempt.press) or not is_kept_off(level, attempt, run) { return }
   if next.takeoff is some(takeoff) { flight.takes_a_step(level.physics, run.frame - takeoff) }
   prove is_under_held_jump(level.physics, attempt, next)
-  if run.takeoff is some(takeoff) {
-    frame = run.frame - takeoff
-    prove min(
-      flight.height(level.physics, :held, frame),
-      flight.height(level.physics, :held, frame + 1),
-    ) < level.course.ledge_top
-  }
 
+  // So one end of the step is below the top, and passing the edge in it would end the run.
   prove min(run.body.height, next.body.height) < level.course.ledge_top
 }

@@ -18,9 +18,11 @@ been tried in Chromium.
 2. Switch from **Textbook** to **Corrected** constants to make the stepped jump meet your numbers.
 3. Read the takeoff window for a held and a tapped jump. Each cell of a strip is one frame. Pick one
    to see it and replay it, or press **Try it yourself** and jump with Space or a finger.
-4. Copy the code in JavaScript, Python, GDScript or C#. The design is kept in the page's address, so
-   it can be bookmarked or shared. The browser's Back button returns to a design that a preset
-   replaced.
+4. Set the **Wanted window,** and lay out your levels from the reach table. Pick a figure to try it.
+   If the held jump lacks the window, take one of the changes that are offered under the verdict.
+5. Copy the code in JavaScript, Python, GDScript or C#. The design is kept in the page's address, so
+   it can be bookmarked or shared. The browser's Back button returns to a design that a preset, a
+   picked cell or an offer replaced.
 
 ## The rules
 
@@ -59,6 +61,25 @@ been tried in Chromium.
   default, and stays until it's dismissed or the design changes. A setting that's left out is no
   damage, and a link that the page wrote is never called damaged. So a link that's cut after a whole
   word or a usable number passes for a short one, but one that ends in `~` is damaged.
+- **A gap has the window** when at least as many takeoffs clear it as the Wanted window has frames,
+  rounded up. That setting never changes a constant, a strip, the takeoff that's picked or the verdict.
+  Links keep it, and presets leave it alone.
+- **The reach table agrees with the strips.** It has a row for each whole ledge height from Jump height,
+  rounded up, down to −6, and a marked one for the present ledge. A cell is the widest gap, in tenths
+  from 0.5 to 20, that the hero crosses with no jump, that has the window for a tap or a held jump, or
+  that any held takeoff clears. If a narrower gap fails, it's the unbroken stretch that ends there, as
+  in "1 to 4.7" or "exactly 3.9". Nothing is narrower than 0.5, so that alone reads "0.5". A 20 is
+  marked as the page's limit, and a dash means that no gap will do.
+- **Picking a cell** sets the ledge and the widest gap, and shows that column's jump. No jump keeps the
+  one that's shown. Back restores the design, which doesn't include which jump is shown.
+- **When the held jump lacks the window,** the page gives both counts, even if the gap needs no jump. It
+  offers the nearest Gap width and Ledge height, in tenths, and the nearest Coyote time that would each
+  give it the window alone. A tie goes to the smaller value, and an offer gives just the frames that it
+  names. A setting with no such value is left out, and if all three are, the page says so.
+- **Old figures are never shown.** The table and the offers follow a moment after a change, and until
+  then they can't be read, picked or copied.
+- **The picture stays put** as the ledge moves, so the verdict and all that comes and goes with it are
+  below the picture.
 
 The count is for this run-up and a fixed time step. A player who starts from somewhere else, or a game
 whose floats round an exact tie with a ledge the other way, can gain or lose a frame at each tie. A tie

@@ -71,7 +71,7 @@ pub fn choose_takeoff(kind: Jump, frame: Int) {
 // kept for the switches below, so that the same takeoff can be compared with and without them.
 pub fn set(setting: Setting, value: Int) {
   @design.set(setting, value)
-  if setting != :tile_size { @chosen_takeoff = none }
+  if setting is not :tile_size | :window { @chosen_takeoff = none }
 }
 
 pub fn set_order(order: Order) { @design.set_order(order) }

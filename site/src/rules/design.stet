@@ -2,20 +2,21 @@
 import ./motion { Order, Press }
 
 // A setting with decimals counts hundredths of its unit, so a height of 300 is three tiles.
-pub table Setting | label: Str     | unit: Str | has_decimals: Bool | low: Int | high: Int | step: Int {
-  height          | "Jump height"  | "tiles"   | true               | 50       | 1000      | 10
-  duration        | "Time in air"  | "s"       | true               | 30       | 200       | 5
-  fall            | "Faster fall"  | "×"       | true               | 100      | 400       | 10
-  tap_height      | "Tap height"   | "%"       | false              | 10       | 100       | 5
-  tap_time        | "Tap lasts"    | "ms"      | false              | 10       | 300       | 10
-  run_speed       | "Run speed"    | "tiles/s" | true               | 200      | 2000      | 10
-  width           | "Hero width"   | "tiles"   | true               | 10       | 300       | 5
-  coyote          | "Coyote time"  | "frames"  | false              | 0        | 12        | 1
-  gap             | "Gap width"    | "tiles"   | true               | 50       | 2000      | 10
-  ledge           | "Ledge height" | "tiles"   | true               | -600     | 1000      | 10
-  run_up          | "Run-up"       | "tiles"   | true               | 100      | 2000      | 10
-  frame_rate      | "Frame rate"   | "fps"     | false              | 20       | 240       | 1
-  tile_size       | "Tile size"    | "px"      | false              | 1        | 256       | 1
+pub table Setting | label: Str      | unit: Str | has_decimals: Bool | low: Int | high: Int | step: Int {
+  height          | "Jump height"   | "tiles"   | true               | 50       | 1000      | 10
+  duration        | "Time in air"   | "s"       | true               | 30       | 200       | 5
+  fall            | "Faster fall"   | "×"       | true               | 100      | 400       | 10
+  tap_height      | "Tap height"    | "%"       | false              | 10       | 100       | 5
+  tap_time        | "Tap lasts"     | "ms"      | false              | 10       | 300       | 10
+  run_speed       | "Run speed"     | "tiles/s" | true               | 200      | 2000      | 10
+  width           | "Hero width"    | "tiles"   | true               | 10       | 300       | 5
+  coyote          | "Coyote time"   | "frames"  | false              | 0        | 12        | 1
+  gap             | "Gap width"     | "tiles"   | true               | 50       | 2000      | 10
+  ledge           | "Ledge height"  | "tiles"   | true               | -600     | 1000      | 10
+  run_up          | "Run-up"        | "tiles"   | true               | 100      | 2000      | 10
+  frame_rate      | "Frame rate"    | "fps"     | false              | 20       | 240       | 1
+  tile_size       | "Tile size"     | "px"      | false              | 1        | 256       | 1
+  window          | "Wanted window" | "ms"      | false              | 10       | 500       | 10
 }
 
 pub fn Setting.allows(self, value: Int) -> Bool {
@@ -63,6 +64,7 @@ pub type Design {
   pub readonly run_up: Int = 500,
   pub readonly frame_rate: Int = 60,
   pub readonly tile_size: Int = 16,
+  pub readonly window: Int = 100,
   pub readonly order: Order = :velocity_first,
   pub readonly is_corrected: Bool = false,
   pub readonly needs_full_footing: Bool = false,
@@ -87,6 +89,7 @@ pub fn Design.get(self, setting: Setting) -> Int {
     :run_up => @run_up
     :frame_rate => @frame_rate
     :tile_size => @tile_size
+    :window => @window
   }
 }
 
@@ -112,6 +115,7 @@ pub fn Design.set(edit self, setting: Setting, value: Int) {
     :run_up => @run_up = value
     :frame_rate => @frame_rate = value
     :tile_size => @tile_size = value
+    :window => @window = value
   }
 }
 
@@ -148,6 +152,13 @@ pub fn Design.tap_frames(self) -> Int {
   claim if exact < 500 { result == 1 } else { -500 < result * 1000 - exact <= 500 }
 
   max(1, (@tap_time * @frame_rate + 500) / 1000)
+}
+
+// The fewest whole frames that last as long as the wanted window.
+pub fn Design.wanted_frames(self) -> Int {
+  claim result >= 1 and (result - 1) * 1000 < @window * @frame_rate <= result * 1000
+
+  (@window * @frame_rate).ceil_div(1000)
 }
 
 // A tap that's as high as a held jump asks for one height, however soon the button is let go.

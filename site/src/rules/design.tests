@@ -26,3 +26,12 @@ test "times become the nearest whole number of frames" {
   design.set(:tap_time, 10)
   expect design.air_frames() == 18 and design.tap_frames() == 1
 }
+
+test "the wanted window is rounded up to whole frames" {
+  for (window, frame_rate, frames) in [(100, 60, 6), (101, 60, 7), (10, 20, 1), (500, 240, 120)] {
+    var design = Design()
+    design.set(:window, window)
+    design.set(:frame_rate, frame_rate)
+    expect design.wanted_frames() == frames
+  }
+}

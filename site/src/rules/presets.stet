@@ -9,10 +9,11 @@ pub table Preset | label: Str     | settings: Str {
   retro          | "Retro 30 fps" | "height~3~duration~0.7~fall~1.5~tap_height~60~tap_time~70~run_speed~6~width~1~gap~3~ledge~2.8~frame_rate~30"
 }
 
-// A preset leaves alone how the developer's own engine works.
+// A preset leaves alone how the developer's own engine works, and the window that they want.
 pub fn Preset.applied_to(self, current: Design) -> Design {
   var design = link.read(@settings)
   design.set(:tile_size, current.tile_size)
+  design.set(:window, current.window)
   design.set_order(current.order)
   design.set_corrected(current.is_corrected)
   design.set_full_footing(current.needs_full_footing)

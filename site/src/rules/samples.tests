@@ -13,7 +13,7 @@ pub fn design_with(changes: [(Setting, Int)]) -> Design {
 }
 
 // A generated value that stands for any design at all. Each setting has one of the numbers.
-pub data Sample { numbers: [i16; 13], order: Order, is_corrected: Bool, needs_full_footing: Bool }
+pub data Sample { numbers: [i16; 14], order: Order, is_corrected: Bool, needs_full_footing: Bool }
 
 pub fn Sample.design(self) -> Design {
   var design = Design()

@@ -30,6 +30,8 @@ h2 {
 
 .check { margin-top: 0.2rem; font-size: 0.87rem; font-weight: 400 }
 
+.wanted-frames { color: var(--muted-foreground); font-size: 0.78rem }
+
 .orders {
   display: grid;
   gap: 0.1rem;

@@ -2,6 +2,7 @@
 import widgets/tooltips
 import ../rules/design { Setting }
 import ../rules/motion { Order }
+import ../rules/wording
 import ../workbench
 import ./field { Field }
 
@@ -19,6 +20,7 @@ pub view Controls() {
         "The whole hero must land on the ledge"
       </label>
     </Group>
+    <Group title="The player" settings={[:window]}><WantedFrames/></Group>
     <Group title="Your game loop" settings={[:frame_rate]}><OrderChoice/></Group>
     <tooltips.Tooltips/>
   </aside>
@@ -30,6 +32,14 @@ view Group(title: Str, settings: [Setting], children: view()) {
     for setting in settings { <Field setting={setting}/> }
     children()
   </section>
+}
+
+view WantedFrames() {
+  design = workbench.design
+
+  <small class="wanted-frames">
+    "That's {wording.frames(design.wanted_frames())} at {design.frame_rate} fps, rounded up."
+  </small>
 }
 
 view OrderChoice() {

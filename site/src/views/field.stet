@@ -17,6 +17,7 @@ table hint(setting: Setting) -> Str {
   :run_up     => "How far the hero's front is from the edge on frame 0."
   :frame_rate => "How many times a second your game steps its physics."
   :tile_size  => "Scales the constants in the code. Use 1 if your engine counts in tiles."
+  :window     => "How long a player should have to press jump, for a gap to count as fair."
 }
 
 // What's being typed, and the setting's value before the first key.

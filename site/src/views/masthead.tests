@@ -119,6 +119,24 @@ test "going Back to a damaged link gives its notice again" {
   expect notice(tab) == "{damaged} Check Gap width." and tab.value("Gap width") == "4"
 }
 
+test "the wanted window survives a copied link and a preset" {
+  tab = open_tab("/")
+  enter(tab, "Wanted window", "110")
+  tab.click("Copy link")
+  (_, query) = (tab.copied() else "").cut('?')
+  expect open_tab("/?{query else ""}").value("Wanted window") == "110"
+  tab.click("Snappy")
+  expect tab.value("Wanted window") == "110" and tab.attribute("Snappy", "aria-pressed") == "true"
+}
+
+test "a link from before there was a wanted window opens with 100 ms, and no notice" {
+  jump = "height~4~duration~0.8~fall~1.8~tap_height~50~tap_time~80~run_speed~7~width~0.8~coyote~0"
+  rest = "gap~4~ledge~1~run_up~5~frame_rate~60~tile_size~16~velocity_first~corrected"
+  tab = open_tab("/?jump={jump}~{rest}")
+  expect tab.value("Jump height") == "4" and tab.value("Wanted window") == "100"
+  expect notice(tab) == ""
+}
+
 type Move = edit_gap | click_preset | key_preset | undo | pause | linger
 
 fn shown(tab: BrowserTab) -> (Text, Text) { (tab.value("Jump height"), tab.value("Gap width")) }

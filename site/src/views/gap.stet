@@ -8,10 +8,9 @@ import ./stage { Stage }
 import ./timeline { Timeline }
 import ./transport { SlowSwitch, Transport }
 
+// The picture comes first, since the words about it change their size as the ledge is dragged.
 pub view GapCard() {
   <section class="card gap">
-    <header><Verdict/><div class="row"><SlowSwitch/><gamepad.PlayButton/></div></header>
-    <TooHigh/>
     <div class="screen">
       <div class="picture">
         <Stage/>
@@ -19,6 +18,8 @@ pub view GapCard() {
       </div>
       if not game.is_on { <Legend/> }
     </div>
+    <header><Verdict/><div class="row"><SlowSwitch/><gamepad.PlayButton/></div></header>
+    <TooHigh/>
     if game.is_on { <gamepad.Score/> } else { <Transport/> }
     <p class="caption" role="status">
       if game.is_on { <gamepad.Commentary/> } else { <Caption/> }

@@ -1,12 +1,12 @@
-import test_tabs { BrowserTab, css }
-import ../steps { numbers_in, open_small_design, stage_points }
+import test_tabs { BrowserTab, css, open_tab, wait }
+import ../steps { numbers_in, open_small_design, stage_points, text_of }
 
 with test_tabs
 
 // Where the grip's middle is on the stage, and the screen's pixels in a tile.
-fn find_grip(tab: BrowserTab) -> (F64, F64, F64) {
+fn find_grip(tab: BrowserTab, drawn_width: F64 = 840.0) -> (F64, F64, F64) {
   (stage, grip) = (tab.bounding_box(css(".picture")), tab.bounding_box(css(".grip")))
-  tile = numbers_in(tab, ".near", "transform")[2] * stage.width / 840.0
+  tile = numbers_in(tab, ".near", "transform")[2] * stage.width / drawn_width
   (grip.x - stage.x + grip.width / 2.0, grip.y - stage.y + grip.height / 2.0, tile)
 }
 
@@ -31,4 +31,27 @@ test "a drag that the browser cancels puts the ledge back" {
   expect tab.value("Gap width") == "3"
   tab.cancel_touch()
   expect tab.value("Gap width") == "1.75" and tab.value("Ledge height") == "1"
+}
+
+// On the way up the verdict changes its length, and the too-high sentence appears.
+test "dragging the ledge from 1 up to 4 never moves the picture on the page" {
+  set_time_limit(120s)
+  width = each(1280, 700, 360)
+  tab = open_tab("/?jump=corrected")
+  tab.resize(width, 900)
+  wait(1s)
+  picture = tab.bounding_box(css(".picture"))
+  (x, y, tile) = find_grip(tab, if width < 620 { 400.0 } else { 840.0 })
+  tab.point_at(css(".picture"), x, y)
+  tab.pointer_down()
+  for step in 1..=15 {
+    tab.point_at(css(".picture"), x, y - 0.2 * tile * F64(step))
+    expect tab.bounding_box(css(".picture")) == picture
+    wait(1s)
+    expect tab.bounding_box(css(".picture")) == picture
+  }
+
+  tab.pointer_up()
+  expect tab.value("Ledge height") == "4" and text_of(tab, ".too-high") != ""
+  expect tab.bounding_box(css(".picture")) == picture
 }

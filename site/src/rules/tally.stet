@@ -1,0 +1,96 @@
+// Counts the takeoffs that clear a gap, without playing them.
+//
+// The reach table asks about thousands of levels, and playing every takeoff of just one can take a
+// million steps. But each jump has the same shape, and never comes back up. So it's stepped once,
+// and a takeoff is judged by its height on the few frames that matter.
+import ./motion { Body, Physics, Press }
+import ./run { Level }
+
+// A jump's height on each frame after its takeoff, for as long as it's above `floor`.
+pub type Path { physics: Physics, press: Press, floor: Int, heights: List<Int> }
+
+pub fn Path.new(physics: Physics, press: Press, floor: Int) -> Path {
+  var body = physics.launch(Body {})
+  var heights = List<Int>()
+  while body.height > floor {
+    heights.push(body.height)
+    body = physics.step(body, press.is_down(heights.size - 1))
+  }
+
+  Path { physics, press, floor, heights }
+}
+
+// The floor is below every ledge, so it stands for any height that's lower still.
+fn Path.height(self, frame: Int) -> Int { @heights.get(frame) else @floor }
+
+// The first frames on which the hero's back is off the near ledge, its front is past the far edge,
+// and all of it is over the far ledge.
+data Milestones { off: Int, past: Int, over: Int }
+
+fn milestones(level: Level) -> Milestones {
+  course = level.course
+  Milestones {
+    off: (course.near_edge + course.hero_width).ceil_div(level.stride),
+    past: course.far_edge / level.stride + 1,
+    over: (course.far_edge + course.hero_width).ceil_div(level.stride),
+  }
+}
+
+// The height of a hero that hasn't jumped, so many frames after its first one off the near ledge.
+fn drop(physics: Physics, frames: Int) -> Int {
+  if frames <= 0 { return 0 }
+  pulls = match physics.order {
+    :velocity_first => frames * (frames + 1)
+    :position_first => frames * (frames - 1)
+    :averaged => frames * frames
+  }
+
+  -pulls * physics.constants.fall_gravity
+}
+
+// Whether the hero gets across with no jump at all.
+pub fn runs_across(level: Level) -> Bool {
+  (course, at) = (level.course, milestones(level))
+  if course.ledge_top > drop(level.physics, at.past - at.off) { return false }
+  stays_on_ground = course.ledge_top == 0 and at.past <= at.off
+  has_footing = at.over <= at.past or drop(level.physics, at.over - 1 - at.off) > course.ledge_top
+  not course.needs_full_footing or stays_on_ground or has_footing
+}
+
+// How many takeoffs clear the gap, with this jump.
+pub fn window_size(level: Level, path: Path) -> Int {
+  at = milestones(level)
+
+  // Any earlier jump is below the floor before it gets to the far edge.
+  earliest = max(0, at.past - path.heights.size)
+  var size = 0
+  for takeoff in earliest..at.off + level.coyote_frames {
+    if clears(level, at, path, takeoff) { size += 1 }
+  }
+
+  size
+}
+
+fn clears(level: Level, at: Milestones, path: Path, takeoff: Int) -> Bool {
+  course = level.course
+  start = drop(level.physics, takeoff - at.off)
+
+  // The run mustn't have ended before the press.
+  if start <= course.pit_floor { return false }
+  if takeoff >= at.past and start <= course.ledge_top { return false }
+
+  // From here on, frames and heights count from the takeoff.
+  (passing, top) = (max(1, at.past - takeoff), course.ledge_top - start)
+  if min(path.height(passing - 1), path.height(passing)) < top { return false }
+
+  // On the way down to a lower ledge, the near one mustn't catch the hero first.
+  if course.ledge_top < 0 and takeoff < at.off and path.height(at.off - takeoff) <= 0 {
+    return false
+  }
+
+  // For full footing, the hero has to stay in the air until all of it is over the ledge.
+  over = at.over - takeoff
+  not course.needs_full_footing
+    or over <= passing
+    or min(path.height(passing), path.height(over - 1)) > top
+}

@@ -119,6 +119,17 @@ pub fn Design.set(edit self, setting: Setting, value: Int) {
   }
 }
 
+pub fn Design.changed(self, setting: Setting, value: Int) -> Design {
+  var design = self
+  design.set(setting, value)
+  design
+}
+
+// The same design with the far ledge somewhere else.
+pub fn Design.placed(self, gap: Int, ledge: Int) -> Design {
+  @changed(:gap, gap).changed(:ledge, ledge)
+}
+
 pub fn Design.set_order(edit self, order: Order) {
   claim self == Design { ..old self, order }
 

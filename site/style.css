@@ -76,6 +76,14 @@ main {
 
 .note { padding-left: 0.6rem; border-left: 3px solid var(--tapped) }
 
+/* The reach table's columns, wherever they're shown. */
+.reach {
+  .no_jump { --column: var(--good) }
+  .tapped { --column: var(--tapped) }
+  .held { --column: var(--held) }
+  .limit { --column: var(--bad) }
+}
+
 .legend {
   display: flex;
   flex-wrap: wrap;

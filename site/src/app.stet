@@ -6,6 +6,7 @@ import ./views/controls { Controls }
 import ./views/frames { FramesCard }
 import ./views/gap { GapCard }
 import ./views/masthead { Masthead }
+import ./views/reach { ReachCard }
 
 view Page() {
   <div class="page dark">
@@ -15,7 +16,7 @@ view Page() {
         <div class="results"><ConstantsCard/><GapCard/></div>
         <Controls/>
       </div>
-      <div class="details"><ComparisonCard/><CodeCard/><FramesCard/></div>
+      <div class="details"><ReachCard/><ComparisonCard/><CodeCard/><FramesCard/></div>
     </main>
     <toasts.ToastList/>
   </div>

@@ -178,6 +178,9 @@ test "every tooltip on the page is one that the Tab key comes to" {
   set_time_limit(120s)
   tab = open_small_design()
   var tips = Set<Text>()
+
+  // The reach table's buttons have to be there to be counted.
+  wait(1s)
   tab.focus("Classic")
   for _ in 0..tab.count(css("button, input, [tabindex]")) {
     tab.press("tab")

@@ -18,6 +18,8 @@ pub data Span { narrowest: Int, widest: Int }
 // A row has a cell for each column, which is none if no gap will do.
 pub data Row { ledge: Int, cells: List<Span?> }
 
+pub fn Row.cell(self, column: Column) -> Span? { @cells[Int(column)] }
+
 // The ledge heights that have a row, highest first.
 pub fn ledges(design: Design) -> List<Int> {
   var found = List<Int>()

@@ -1,7 +1,7 @@
 .field {
   position: relative;
   display: grid;
-  grid-template-columns: 6.2rem minmax(0, 1fr) 3.7rem 2.7rem;
+  grid-template-columns: 6.7rem minmax(0, 1fr) 3.7rem 2.7rem;
   align-items: center;
   gap: 0 0.45rem;
 

@@ -1,0 +1,47 @@
+// The reach table, which is worked out once the sliders have come to rest. Figures are kept with
+// the design that they were found for, and are only given out while that's the present one.
+import ./game
+import ./rules/design { Design, Setting }
+import ./rules/reach { Column, Row }
+import ./workbench
+
+const time_to_settle = 200ms
+
+data FoundRows { basis: Design, rows: List<Row> }
+
+var found_rows: FoundRows? = none
+
+// A row puts the far ledge where it likes, so it outlasts a move of the real one.
+live basis = workbench.design.placed(Setting.gap.low, 0)
+
+pub live ledges = reach.ledges(workbench.design)
+
+// Those of the table's rows that are up to date.
+pub live rows: List<Row> = match @found_rows {
+  some(found) if found.basis == @basis => found.rows.filter(it => @ledges.has(it.ledge))
+  else => []
+}
+
+pub live is_complete = @rows.size == @ledges.size
+
+pub fn row(ledge: Int) -> Row? { @rows.first_where(it => it.ledge == ledge) }
+
+task find_rows {
+  restart on @basis, @ledges
+
+  await sleep(time_to_settle)
+  every_row = @ledges.map(ledge => row(ledge) else reach.row(@basis, workbench.physics, ledge))
+  @found_rows = FoundRows { basis: @basis, rows: every_row }
+}
+
+// The cell is looked up again, since the design may have changed since it was drawn.
+pub fn pick(ledge: Int, column: Column) {
+  span = row(ledge)?.cell(column) else return
+  game.leave()
+  workbench.load(workbench.design.placed(span.widest, ledge))
+  match column {
+    :no_jump => return
+    :tapped => workbench.choose_jump(:tapped)
+    :held | :limit => workbench.choose_jump(:held)
+  }
+}

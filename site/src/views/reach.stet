@@ -1,0 +1,71 @@
+// The card with the widest gaps for each ledge height.
+import fields
+import extra/data_table
+import ../rules/reach { Column }
+import ../rules/wording
+import ../survey
+import ../workbench
+
+data Line { ledge: Int }
+Line is fields.Fields
+
+pub view ReachCard() {
+  <section class="card reach">
+    <header><h2>"How far the hero can reach"</h2></header>
+    <p class="muted">
+      "The widest gap in tiles, for each ledge height. Tapped and Held leave the wanted window of {wording.frames(workbench.design.wanted_frames())}, and At the limit takes any held jump that lands. The figures are for this run-up. Pick one to try it."
+    </p>
+    <ReachTable/>
+  </section>
+}
+
+view ReachTable() {
+  live columns = [data_table.column("ledge", "Ledge height", sortable: false)]
+    + Column.all.map(it => data_table.column(it.name, it.label, numeric: true, has_data: false))
+  live lines = survey.ledges.map(ledge => Line { ledge })
+  live table = data_table.table(@lines, line => "{line.ledge}", @columns)
+
+  <data_table.Table
+    table={@table}
+    label="The widest gaps for each ledge height"
+    cards={false}
+    aria-busy={not survey.is_complete}
+  >
+    view cell(line, field) {
+      if Column.from_name(field) is some(column) {
+        <Figure ledge={line.ledge} column={column}/>
+      } else {
+        <Height ledge={line.ledge}/>
+      }
+    }
+  </data_table.Table>
+}
+
+view Height(ledge: Int) {
+  live is_present = ledge == workbench.design.ledge
+
+  {wording.setting_value(:ledge, ledge)}
+  if @is_present { " " <span class="present">"now"</span> }
+}
+
+view Figure(ledge: Int, column: Column) {
+  live row = survey.row(ledge)
+
+  match @row {
+    none => <span class="blank">"…"</span>
+    some(found) => {
+      text = reach.cell_text(found.cell(column))
+      if found.cell(column) is none {
+        <span class="blank">{text}</span>
+      } else {
+        <button
+          class="plain figure {column.name}"
+          aria-label="{column.label}, ledge height {wording.setting_value(:ledge, ledge)}: {text}"
+          on.click={survey.pick(ledge, column)}
+        >
+          {text}
+        </button>
+      }
+    }
+  }
+}

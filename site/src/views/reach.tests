@@ -1,0 +1,103 @@
+import test_tabs { BrowserTab, css, open_tab, wait }
+import ../steps { enter, text_of }
+
+with test_tabs
+
+fn open_settled(settings: Str) -> BrowserTab {
+  tab = open_tab("/?jump={settings}")
+  wait(1s)
+  tab
+}
+
+fn rows(tab: BrowserTab) -> List<Text> {
+  tab.texts(css(".reach tbody td")).chunks(5).map(cells => cells.join(", "))
+}
+
+fn ledge_and_gap(tab: BrowserTab) -> (Text, Text) {
+  (tab.value("Ledge height"), tab.value("Gap width"))
+}
+
+test "the table has a row for each whole height, and marks the present one" {
+  tab = open_settled("corrected")
+  expect text_of(tab, ".reach th") == "Ledge height | No jump | Tapped | Held | At the limit"
+  found = rows(tab)
+  expect found.size == 10
+    and found[..4] == [
+      "3, –, –, –, 3.9",
+      "2, –, –, 4.6, 5.2",
+      "1 now, –, 2.2, 5.2, 5.8",
+      "0, 0.8, 2.9, 5.6, 6.1",
+    ]
+  expect found[5] == "-2, 2.5, 3.8, 6.3, 6.8" and found[9] == "-6, 3.9, 5, 7.3, 7.9"
+  expect text_of(tab, ".reach > p").contains("The figures are for this run-up.")
+
+  // A dash isn't a button.
+  expect tab.count(css(".reach td button")) == 34
+
+  enter(tab, "Ledge height", "2.5")
+  wait(1s)
+  expect rows(tab).size == 11 and rows(tab)[1] == "2.5 now, –, –, 4.3, 4.9"
+  expect tab.count(css(".present")) == 1
+}
+
+test "the table follows the constants and the other settings" {
+  tab = open_settled("")
+  expect rows(tab)[0] == "3, –, –, –, –" and rows(tab)[2] == "1 now, –, 2.1, 5.1, 5.7"
+  tab.click("Corrected")
+  enter(tab, "Wanted window", "110")
+  wait(1s)
+  expect rows(tab)[3] == "0, 0.8, 2.8, 5.4, 6.1"
+  expect text_of(tab, ".reach > p").contains("the wanted window of 7 frames")
+  expect rows(open_settled("corrected~coyote~6"))[2] == "1 now, –, 2.9, 5.9, 6.4"
+  expect rows(open_settled("corrected~footing"))[5] == "-2, 1.9, 3.1, 5.6, 6.2"
+  expect rows(open_settled("corrected~run_up~1"))[..2]
+    == ["3, –, –, –, 2.2 to 4", "2, –, –, 1 to 4.7, 5.2"]
+  expect rows(open_settled("corrected~run_speed~20"))[9] == "-6, 9.9, 12.9, 19.6, 20 (page's limit)"
+}
+
+test "old figures go as soon as anything that they depend on changes" {
+  tab = open_settled("corrected")
+  match each("", "Textbook", "Averaged", "The whole hero must land on the ledge", "Floaty") {
+    "" => tab.type("Wanted window slider", "200")
+    other => tab.click(other)
+  }
+
+  expect tab.count(css(".reach td button")) == 0
+  expect rows(tab).all(row => row.ends_with(", …, …, …, …"))
+  wait(1s)
+  expect tab.count(css(".reach td button")) > 0 and not rows(tab).any(row => row.contains("…"))
+}
+
+test "moving the ledge keeps the figures, and only a new row has to wait" {
+  tab = open_settled("corrected~ledge~2.5")
+  enter(tab, "Gap width", "7")
+  enter(tab, "Ledge height", "2.4")
+  expect rows(tab)[..3] == ["3, –, –, –, 3.9", "2.4 now, …, …, …, …", "2, –, –, 4.6, 5.2"]
+}
+
+test "picking a cell sets the gap and shows its jump, and Back undoes that" {
+  tab = open_settled("corrected")
+  tab.click("Tapped, ledge height 1: 2.2")
+  expect ledge_and_gap(tab) == ("1", "2.2") and text_of(tab, ".tapped.shown .size b") == "6 frames"
+  tab.back()
+  expect ledge_and_gap(tab) == ("1", "4")
+  tab.forward()
+  enter(tab, "Gap width", "2.3")
+  expect text_of(tab, ".tapped.shown .size b") == "5 frames"
+}
+
+test "a cell can be picked by keyboard, and No jump keeps the jump that's shown" {
+  tab = open_settled("corrected~run_up~1")
+  for (cell, place, shown) in [
+    ("Tapped, ledge height 1: 2.2", ("1", "2.2"), "Tapped"),
+    ("No jump, ledge height -2: 2.6", ("-2", "2.6"), "Tapped"),
+    ("Held, ledge height 2: 1 to 4.7", ("2", "4.7"), "Held"),
+    ("No jump, ledge height -2: 2.6", ("-2", "2.6"), "Held"),
+    ("Tapped, ledge height 1: 2.2", ("1", "2.2"), "Tapped"),
+    ("At the limit, ledge height 3: 2.2 to 4", ("3", "4"), "Held"),
+  ] {
+    tab.press_in(cell, "enter")
+    expect ledge_and_gap(tab) == place and text_of(tab, ".shown button") == shown
+    expect tab.is_focused(cell)
+  }
+}

@@ -71,3 +71,13 @@ pub fn cell_text(cell: Span?) -> Text {
   if span.narrowest == span.widest { return "exactly {widest}{mark}" }
   "{wording.setting_value(:gap, span.narrowest)} to {widest}{mark}"
 }
+
+// The table as tab-separated text, with its headings. No cell has a tab or a quote to escape.
+pub fn table_text(rows: [Row]) -> Text {
+  var text = "{Setting.ledge.label}\t{Column.all.map(it => it.label).join("\t")}\n"
+  for it in rows {
+    text.add("{wording.setting_value(:ledge, it.ledge)}\t{it.cells.map(cell_text).join("\t")}\n")
+  }
+
+  text
+}

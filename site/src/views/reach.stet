@@ -1,6 +1,8 @@
 // The card with the widest gaps for each ledge height.
 import fields
+import icons { Icon }
 import extra/data_table
+import widgets/toasts
 import ../rules/reach { Column }
 import ../rules/wording
 import ../survey
@@ -9,9 +11,25 @@ import ../workbench
 data Line { ledge: Int }
 Line is fields.Fields
 
+action copy_table() {
+  skip if running
+
+  if not survey.is_complete { return }
+  if await Clipboard.write(reach.table_text(survey.rows)) {
+    toasts.show("Table copied", kind: :success)
+  } else {
+    toasts.show("This browser wouldn't copy the table.", kind: :error)
+  }
+}
+
 pub view ReachCard() {
   <section class="card reach">
-    <header><h2>"How far the hero can reach"</h2></header>
+    <header>
+      <h2>"How far the hero can reach"</h2>
+      <button class="small" disabled={not survey.is_complete} on.click={copy_table()}>
+        <Icon name={icons.clipboard}/>"Copy table"
+      </button>
+    </header>
     <p class="muted">
       "The widest gap in tiles, for each ledge height. Tapped and Held leave the wanted window of {wording.frames(workbench.design.wanted_frames())}, and At the limit takes any held jump that lands. The figures are for this run-up. Pick one to try it."
     </p>

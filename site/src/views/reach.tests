@@ -101,3 +101,20 @@ test "a cell can be picked by keyboard, and No jump keeps the jump that's shown"
     expect tab.is_focused(cell)
   }
 }
+
+test "the table is copied as tab-separated text with its headings, but only when it's whole" {
+  tab = open_settled("corrected")
+  enter(tab, "Ledge height", "2.5")
+  expect tab.is_disabled("Copy table")
+  wait(1s)
+  tab.click("Copy table")
+  lines = (tab.copied() else "").lines()
+  expect lines[..3] == [
+    "Ledge height\tNo jump\tTapped\tHeld\tAt the limit",
+    "3\t–\t–\t–\t3.9",
+    "2.5\t–\t–\t4.3\t4.9",
+  ]
+  expect lines[1..].map(it => it.replace("\t", ", ")) == rows(tab).map(it => it.replace(" now", ""))
+  enter(tab, "Run speed", "8")
+  expect tab.is_disabled("Copy table")
+}

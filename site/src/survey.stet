@@ -24,6 +24,9 @@ pub live rows: List<Row> = match @found_rows {
 
 pub live is_complete = @rows.size == @ledges.size
 
+// This may be out of date. It's only for framing the drawing, so that it holds still meanwhile.
+pub live last_widest = @found_rows?.rows.flat_map(it => it.cells.filter_map(span => span?.widest)).max()
+
 pub fn row(ledge: Int) -> Row? { @rows.first_where(it => it.ledge == ledge) }
 
 task find_rows {

@@ -6,6 +6,15 @@
   :global(tr:has(.present)) { --row-background: var(--raised) }
 }
 
+.sides {
+  display: grid;
+  grid-template-columns: repeat(auto-fit, minmax(min(22rem, 100%), 1fr));
+  align-items: start;
+  gap: 0.7rem 1.25rem;
+}
+
+.figures { margin-inline: 0; padding-inline: 0 }
+
 .present {
   padding: 0 0.3rem;
   border-radius: 4px;
@@ -34,4 +43,10 @@
 
   &:hover { background: var(--line) }
   &:focus-visible { outline-offset: -2px }
+}
+
+@media (width < 620px) {
+  .reach :global(:is(th, td)) { font-size: 0.8rem }
+  .reach :global(th), .figure, .blank { padding-inline: 0.15rem }
+  .figure, .blank { min-height: 2.4rem; line-height: 1.2; align-content: center }
 }

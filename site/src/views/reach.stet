@@ -7,6 +7,7 @@ import ../rules/reach { Column }
 import ../rules/wording
 import ../survey
 import ../workbench
+import ./reach_map { ReachMap }
 
 data Line { ledge: Int }
 Line is fields.Fields
@@ -33,7 +34,7 @@ pub view ReachCard() {
     <p class="muted">
       "The widest gap in tiles, for each ledge height. Tapped and Held leave the wanted window of {wording.frames(workbench.design.wanted_frames())}, and At the limit takes any held jump that lands. The figures are for this run-up. Pick one to try it."
     </p>
-    <ReachTable/>
+    <div class="sides"><ReachTable/><ReachMap/></div>
   </section>
 }
 
@@ -47,6 +48,7 @@ view ReachTable() {
     table={@table}
     label="The widest gaps for each ledge height"
     cards={false}
+    class="figures"
     aria-busy={not survey.is_complete}
   >
     view cell(line, field) {

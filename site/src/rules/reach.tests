@@ -1,11 +1,6 @@
 import ./link
-import ./samples { Sample }
+import ./samples { Sample, selected }
 import ./takeoffs
-import ./tuning
-
-fn selected(design: Design) -> Physics {
-  if design.is_corrected { tuning.corrected(design) } else { tuning.textbook(design) }
-}
 
 fn row_text(settings: Str, ledge: Int) -> Text {
   design = link.read(settings)

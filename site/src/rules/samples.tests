@@ -1,6 +1,7 @@
 // Designs for the tests of the rules.
 import ./design { Design, Setting }
-import ./motion { Order }
+import ./motion { Order, Physics }
+import ./tuning
 
 pub fn design_with(changes: [(Setting, Int)]) -> Design {
   var design = Design()
@@ -25,4 +26,9 @@ pub fn Sample.design(self) -> Design {
   design.set_corrected(@is_corrected)
   design.set_full_footing(@needs_full_footing)
   design
+}
+
+// The constants that a design has selected.
+pub fn selected(design: Design) -> Physics {
+  if design.is_corrected { tuning.corrected(design) } else { tuning.textbook(design) }
 }

@@ -1,7 +1,7 @@
 import ./design { Design }
 import ./link
 import ./motion { Order }
-import ./samples { Sample }
+import ./samples { Sample, selected }
 import ./takeoffs
 import ./tuning
 
@@ -16,9 +16,7 @@ fn expect_same_as_playing(design: Design, physics: Physics) {
 
 test "the count is what playing every takeoff gives, for any design" (sample: Sample) {
   set_time_limit(120s)
-  design = sample.design()
-  physics = if design.is_corrected { tuning.corrected(design) } else { tuning.textbook(design) }
-  expect_same_as_playing(design, physics)
+  expect_same_as_playing(sample.design(), selected(sample.design()))
 }
 
 // This jump's heights are quarters of a tile, and its strides are halves, so it has many ties.

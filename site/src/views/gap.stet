@@ -4,6 +4,7 @@ import ../rules/report
 import ../rules/takeoffs
 import ../workbench { Jump }
 import ./gamepad
+import ./shortfall { Shortfall }
 import ./stage { Stage }
 import ./timeline { Timeline }
 import ./transport { SlowSwitch, Transport }
@@ -20,6 +21,7 @@ pub view GapCard() {
     </div>
     <header><Verdict/><div class="row"><SlowSwitch/><gamepad.PlayButton/></div></header>
     <TooHigh/>
+    <Shortfall/>
     if game.is_on { <gamepad.Score/> } else { <Transport/> }
     <p class="caption" role="status">
       if game.is_on { <gamepad.Commentary/> } else { <Caption/> }
@@ -32,7 +34,7 @@ pub view GapCard() {
 view Verdict() {
   kind = Jump.all.first_where(it => not workbench.window(it).is_empty())
 
-  <h2>
+  <h2 id="verdict" tabindex="-1">
     if kind is some(working) {
       <span class="yes">"Cleared"</span>
       " by a {working.name} jump on {report.window_frames(workbench.outcomes(working))}"

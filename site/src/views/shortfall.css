@@ -1,0 +1,29 @@
+.shortfall {
+  display: flex;
+  flex-wrap: wrap;
+  align-items: center;
+  gap: 0.3rem 0.8rem;
+  border-color: var(--held);
+}
+
+p { margin: 0; font-size: 0.87rem }
+small { color: var(--good); font-size: 0.78rem }
+
+/* This is as large while it waits as when it has buttons, so that what's below it holds still. */
+.offers { display: flex; flex: 1 1 37rem; align-items: center; gap: 0.4rem; min-height: 2rem }
+
+@media (width < 75rem) {
+  .offers { min-height: 2.9rem }
+
+  button {
+    flex-direction: column;
+    gap: 0;
+    min-width: 0;
+    height: auto;
+    min-height: 2.9rem;
+    padding: 0.2rem 0.45rem;
+    font-size: 0.8rem;
+    line-height: 1.25;
+    white-space: normal;
+  }
+}

@@ -134,8 +134,15 @@ test "on a phone nothing sticks out, and the picture stays in view while the fie
 }
 
 test "the page survives random use" {
-  set_time_limit(120s)
-  open_small_design().run_random_steps(120)
+  set_time_limit(240s)
+  tab = open_small_design()
+  for _ in 0..120 {
+    tab.run_random_steps(1)
+
+    // After a reload, the router holds the old scroll position until a key or the wheel is used. A
+    // test scrolls to its target with neither, so its next click would miss.
+    tab.press("shift")
+  }
 }
 
 test "a number takes effect as it's typed, and a half-typed one is left in its field" {

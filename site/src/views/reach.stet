@@ -12,6 +12,11 @@ import ./reach_map { ReachMap }
 data Line { ledge: Int }
 Line is fields.Fields
 
+// A ledge between two whole heights keeps its row as it's dragged, which is quicker to redraw.
+fn Line.id(self) -> Text {
+  if @ledge % 100 == 0 { "{@ledge}" } else { "between" }
+}
+
 action copy_table() {
   skip if running
 
@@ -42,7 +47,7 @@ view ReachTable() {
   live columns = [data_table.column("ledge", "Ledge height", sortable: false)]
     + Column.all.map(it => data_table.column(it.name, it.label, numeric: true, has_data: false))
   live lines = survey.ledges.map(ledge => Line { ledge })
-  live table = data_table.table(@lines, line => "{line.ledge}", @columns)
+  live table = data_table.table(@lines, line => line.id(), @columns)
 
   <data_table.Table
     table={@table}

@@ -3,18 +3,47 @@
 // The reach table asks about thousands of levels, and playing every takeoff of just one can take a
 // million steps. But each jump has the same shape, and never comes back up. So it's stepped once,
 // and a takeoff is judged by its height on the few frames that matter.
+import ./crossing
+import ./flight
 import ./motion { Body, Physics, Press }
 import ./run { Level }
 
 // A jump's height on each frame after its takeoff, for as long as it's above `floor`.
-pub type Path { physics: Physics, press: Press, floor: Int, heights: List<Int> }
+pub type Path {
+  pub readonly physics: Physics,
+  pub readonly press: Press,
+  pub readonly floor: Int,
+  heights: List<Int>,
+}
+  claim every frame, height in @heights { height == flight.height(@physics, @press, frame) }
+  claim every frame: Int {
+    frame < @heights.size or flight.height(@physics, @press, frame) <= @floor
+  }
 
 pub fn Path.new(physics: Physics, press: Press, floor: Int) -> Path {
+  proved require floor < 0
+  claim result.physics == physics and result.press == press and result.floor == floor
+  claim terminates
+
   var body = physics.launch(Body {})
   var heights = List<Int>()
   while body.height > floor {
+    invariant body.height == flight.height(physics, press, heights.size)
+    invariant body.speed == flight.speed(physics, press, heights.size)
+    invariant every frame, height in heights {
+      height == flight.height(physics, press, frame) and height > floor
+    }
+
+    decreases (max(0, body.speed + 1), body.height - floor)
+
     heights.push(body.height)
     body = physics.step(body, press.is_down(heights.size - 1))
+  }
+
+  prove every frame: Int {
+    frame < heights.size or flight.height(physics, press, frame) <= floor
+  } by {
+    flight.falls_on(physics, press, heights.size, frame)
   }
 
   Path { physics, press, floor, heights }
@@ -27,7 +56,13 @@ fn Path.height(self, frame: Int) -> Int { @heights.get(frame) else @floor }
 // and all of it is over the far ledge.
 data Milestones { off: Int, past: Int, over: Int }
 
+spec fn Milestones.are_of(self, level: Level) -> Bool {
+  @off == crossing.off(level) and @past == crossing.past(level) and @over == crossing.over(level)
+}
+
 fn milestones(level: Level) -> Milestones {
+  claim result.are_of(level)
+
   course = level.course
   Milestones {
     off: (course.near_edge + course.hero_width).ceil_div(level.stride),
@@ -36,8 +71,12 @@ fn milestones(level: Level) -> Milestones {
   }
 }
 
-// The height of a hero that hasn't jumped, so many frames after its first one off the near ledge.
-fn drop(physics: Physics, frames: Int) -> Int {
+// The height on this frame of a hero that hasn't jumped.
+fn drop(level: Level, at: Milestones, frame: Int) -> Int {
+  proved require at.are_of(level)
+  claim result == crossing.drop(level, frame)
+
+  (physics, frames) = (level.physics, frame - at.off)
   if frames <= 0 { return 0 }
   pulls = match physics.order {
     :velocity_first => frames * (frames + 1)
@@ -50,15 +89,20 @@ fn drop(physics: Physics, frames: Int) -> Int {
 
 // Whether the hero gets across with no jump at all.
 pub fn runs_across(level: Level) -> Bool {
+  claim result == crossing.runs_across(level)
+
   (course, at) = (level.course, milestones(level))
-  if course.ledge_top > drop(level.physics, at.past - at.off) { return false }
+  if course.ledge_top > drop(level, at, at.past) { return false }
   stays_on_ground = course.ledge_top == 0 and at.past <= at.off
-  has_footing = at.over <= at.past or drop(level.physics, at.over - 1 - at.off) > course.ledge_top
+  has_footing = at.over <= at.past or drop(level, at, at.over - 1) > course.ledge_top
   not course.needs_full_footing or stays_on_ground or has_footing
 }
 
 // How many takeoffs clear the gap, with this jump.
 pub fn window_size(level: Level, path: Path) -> Int {
+  proved require path.physics == level.physics and path.floor <= level.course.pit_floor
+  claim result == crossing.window_size(level, path.press)
+
   at = milestones(level)
 
   // Any earlier jump is below the floor before it gets to the far edge.
@@ -72,8 +116,12 @@ pub fn window_size(level: Level, path: Path) -> Int {
 }
 
 fn clears(level: Level, at: Milestones, path: Path, takeoff: Int) -> Bool {
+  proved require path.physics == level.physics and path.floor <= level.course.pit_floor
+  proved require at.are_of(level)
+  claim result == crossing.clears(level, path.press, takeoff)
+
   course = level.course
-  start = drop(level.physics, takeoff - at.off)
+  start = drop(level, at, takeoff)
 
   // The run mustn't have ended before the press.
   if start <= course.pit_floor { return false }

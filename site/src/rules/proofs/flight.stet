@@ -185,3 +185,25 @@ pub proof fn takes_a_step(physics: Physics, frame: Int) {
   claim height(physics, :held, frame + 1)
     == height(physics, :held, frame) + climb(physics.order, upward, pull)
 }
+
+// One frame of any jump, for proofs that follow it beside the code that steps it.
+pub proof fn steps_on(physics: Physics, press: Press, frame: Int) {
+  require frame >= 0
+
+  spec upward = speed(physics, press, frame)
+  spec pull = gravity(physics, press, frame, upward)
+  claim speed(physics, press, frame + 1) == upward - 2 * pull
+  claim height(physics, press, frame + 1)
+    == height(physics, press, frame) + climb(physics.order, upward, pull)
+}
+
+// A jump that has begun to come down is lower on every frame after that.
+pub proof fn falls_on(physics: Physics, press: Press, frame: Int, later: Int) {
+  claim if 1 <= frame < later
+      and height(physics, press, frame) <= height(physics, press, frame - 1) {
+    height(physics, press, later) < height(physics, press, later - 1)
+      and height(physics, press, later) < height(physics, press, frame)
+  }
+
+  if 1 <= frame < later { falls_on(physics, press, frame, later - 1) }
+}

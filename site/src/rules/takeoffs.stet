@@ -1,9 +1,11 @@
 // Tries a jump from every frame on which there can be one, and finds those that clear the gap.
 import ./course { Course, Outcome, Spot }
+import ./crossing
 import ./flight
 import ./motion { Physics, Press }
 import ./run { Level, Run }
 
+part proofs/crossing
 part proofs/takeoffs
 
 // A scripted player, who presses the button on frame `takeoff`.
@@ -118,6 +120,11 @@ pub fn outcomes(level: Level, press: Press) -> List<Outcome> {
     every outcome in result { outcome is not :cleared | :toehold }
   }
 
+  // The window has as many frames as the reach table and the offers count.
+  claim if crossing.lifts(level.physics, press) {
+    window_size(result) == crossing.window_size(level, press)
+  }
+
   claim terminates
 
   var found = List<Outcome>()
@@ -146,12 +153,22 @@ pub fn outcomes(level: Level, press: Press) -> List<Outcome> {
         and every outcome in found { outcome is not :cleared | :toehold }
     }
 
+    invariant is_approaching(level, approach)
+    invariant if crossing.lifts(level.physics, press) {
+      every takeoff, outcome in found {
+        (outcome == :cleared) == crossing.clears(level, press, takeoff)
+      }
+    }
+
     attempt = Attempt { takeoff: approach.frame, press }
     proof shares_run_up(level, attempt, approach.frame)
     found.push(finish(level, approach, attempt))
+    spec before = approach
     approach = level.advance(approach, false)
+    proof keeps_approaching(level, before, approach)
   }
 
+  proof counts_as_forecast(level, press, found, approach)
   found
 }
 
@@ -161,6 +178,8 @@ fn finish(level: Level, start: Run, attempt: Attempt) -> Outcome {
   claim ends_in(level, attempt, result)
   spec is_hopeless = is_out_of_reach(level, attempt.press) and is_kept_off(level, attempt, start)
   claim if is_hopeless { result is not :cleared | :toehold }
+  spec is_foreseen = is_as_forecast(level, attempt, start)
+  claim if is_foreseen { (result == :cleared) == forecast(level, attempt) }
   claim terminates
 
   var run = start
@@ -168,12 +187,14 @@ fn finish(level: Level, start: Run, attempt: Attempt) -> Outcome {
     invariant run.frame >= 0 and run == played(level, attempt, run.frame)
     invariant level.is_in_step(run)
     invariant if is_hopeless { is_kept_off(level, attempt, run) }
+    invariant if is_foreseen { is_as_forecast(level, attempt, run) }
     decreases (level.chance_left(run), run.speed_left(), level.height_left(run))
 
     if run.outcome is some(outcome) { return outcome }
     spec before = run
     run = level.advance(run, attempt.is_down(run.frame))
     proof stays_kept_off(level, attempt, before, run)
+    proof stays_as_forecast(level, attempt, before, run)
   }
 }
 
@@ -209,9 +230,14 @@ proof fn stays_ended(level: Level, attempt: Attempt, earlier: Int, later: Int) {
   if earlier < later { stays_ended(level, attempt, earlier, later - 1) }
 }
 
+spec fn window_size(outcomes: [Outcome]) -> Int {
+  range_list(0, outcomes.size).count(frame => outcomes[frame] == :cleared)
+}
+
 // The takeoff frames that succeed, in order.
 pub fn window(outcomes: [Outcome]) -> List<Int> {
   claim result == range_list(0, outcomes.size).filter(frame => outcomes[frame] == :cleared)
+  claim result.size == window_size(outcomes)
 
   var frames = List<Int>()
   for frame, outcome in outcomes {
@@ -224,6 +250,7 @@ pub fn window(outcomes: [Outcome]) -> List<Int> {
 // Whether the hero gets across with no jump at all.
 pub fn can_run_across(level: Level) -> Bool {
   claim result == ends_in(level, no_jump, :cleared)
+  claim result == crossing.runs_across(level)
 
   outcome = finish(level, Run {}, no_jump)
   prove if ends_in(level, no_jump, :cleared) { outcome == :cleared } by {

@@ -120,6 +120,11 @@ pub fn Design.set(edit self, setting: Setting, value: Int) {
 }
 
 pub fn Design.changed(self, setting: Setting, value: Int) -> Design {
+  claim result.get(setting) == if setting.allows(value) { value } else { @get(setting) }
+  claim every other: Setting { other == setting or result.get(other) == @get(other) }
+  claim result.order == @order and result.is_corrected == @is_corrected
+  claim result.needs_full_footing == @needs_full_footing
+
   var design = self
   design.set(setting, value)
   design
@@ -127,6 +132,10 @@ pub fn Design.changed(self, setting: Setting, value: Int) -> Design {
 
 // The same design with the far ledge somewhere else.
 pub fn Design.placed(self, gap: Int, ledge: Int) -> Design {
+  claim if Setting.gap.allows(gap) and Setting.ledge.allows(ledge) {
+    result == Design { ..self, gap, ledge }
+  }
+
   @changed(:gap, gap).changed(:ledge, ledge)
 }
 

@@ -45,6 +45,13 @@ pub fn Level.new(design: Design, physics: Physics) -> Level {
   Level { physics, course, stride, coyote_frames: design.coyote }
 }
 
+// The strips and the verdict are worked out from the level and the tap, and the wanted window
+// changes neither.
+pub proof fn ignores_wanted_window(design: Design, physics: Physics, window: Int) {
+  claim Level(design.changed(:window, window), physics) == Level(design, physics)
+  claim design.changed(:window, window).tap() == design.tap()
+}
+
 // The hero is at full speed from frame 0, and gets one jump.
 pub data Run {
   frame: Int = 0,

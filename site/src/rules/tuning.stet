@@ -1,5 +1,5 @@
 // Chooses the constants for a design, either from the textbook or corrected for the game's frames.
-import ./design { Design }
+import ./design { Design, Setting }
 import ./flight
 import ./ideal { Ideal, hardest_release }
 import ./motion { Constant, Constants, Physics, Press }
@@ -65,6 +65,14 @@ pub fn corrected(design: Design) -> Physics {
   proof lands_on_time(design, start, physics)
   proof flight.plain_release_gives_one_jump(physics)
   physics
+}
+
+// The wanted window changes no constant. Nor does picking a cell or taking an offer, so what they
+// promise with the present constants is what the page then shows.
+pub proof fn keeps_constants(design: Design, setting: Setting, value: Int) {
+  require setting is :window | :gap | :ledge | :coyote | :tile_size
+  claim textbook(design.changed(setting, value)) == textbook(design)
+  claim corrected(design.changed(setting, value)) == corrected(design)
 }
 
 // The held jump passes the height that was asked for, by less than 0.003 tiles.

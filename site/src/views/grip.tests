@@ -35,17 +35,29 @@ test "a drag that the browser cancels puts the ledge back" {
 
 // On the way up the verdict changes its length, and the too-high sentence appears.
 test "dragging the ledge from 1 up to 4 never moves the picture on the page" {
-  set_time_limit(120s)
-  width = each(1280, 700, 360)
+  set_time_limit(240s)
+  (width, is_scrolled) = (each(1280, 700, 360), each(false, true))
   tab = open_tab("/?jump=corrected")
   tab.resize(width, 900)
+
+  // Once the page is scrolled, a browser may scroll it further to hold something else still. On a
+  // phone, pointing at anything within the page's scroll padding would scroll it too.
+  top = if width < 620 { 220.0 } else { -10.0 }
+  if is_scrolled {
+    tab.scroll_by(css("h1"), 0.0, tab.bounding_box(css(".picture")).y - top)
+  }
+
   wait(1s)
   picture = tab.bounding_box(css(".picture"))
   (x, y, tile) = find_grip(tab, if width < 620 { 400.0 } else { 840.0 })
-  tab.point_at(css(".picture"), x, y)
+
+  // Pointing at the picture would scroll all of it into view, so the pointer goes by the grip.
+  grip = css(".grip")
+  tab.hover(grip)
   tab.pointer_down()
   for step in 1..=15 {
-    tab.point_at(css(".picture"), x, y - 0.2 * tile * F64(step))
+    box = tab.bounding_box(grip)
+    tab.point_at(grip, picture.x + x - box.x, picture.y + y - 0.2 * tile * F64(step) - box.y)
     expect tab.bounding_box(css(".picture")) == picture
     wait(1s)
     expect tab.bounding_box(css(".picture")) == picture

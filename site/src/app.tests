@@ -167,6 +167,8 @@ test "the page draws a design with every setting at its lowest, its highest, or 
 
   tab = open_tab("/?jump={link.write(design)}~corrected")
   expect accuracy(tab).ends_with(", as you asked.") and tab.count(css(".hero")) == 1
+  wait(1s)
+  expect tab.count(css("[aria-busy=true]")) == 0 and not tab.is_disabled("Copy table")
 }
 
 fn tooltip(tab: BrowserTab) -> Text {

@@ -118,3 +118,17 @@ test "the table is copied as tab-separated text with its headings, but only when
   enter(tab, "Run speed", "8")
   expect tab.is_disabled("Copy table")
 }
+
+test "on the slowest design, a cell's gap has the window and the next tenth lacks it" {
+  set_time_limit(120s)
+  hero = "run_speed~2~width~3~coyote~12~run_up~20"
+  tab = open_settled("height~10~duration~2~fall~1~frame_rate~240~window~500~corrected~{hero}")
+  expect rows(tab).size == 17
+  tab.click(css(".reach tbody tr:has(.present) .held"))
+  expect tab.count(css(".shortfall")) == 0
+  (widest, frames) = (tab.value("Gap width"), text_of(tab, ".held .size b"))
+  enter(tab, "Gap width", "{(widest.to_float() else panic("no gap")) + 0.1}")
+  wait(1s)
+  expect text_of(tab, ".shortfall > p").ends_with("frames of the 120 wanted.")
+  expect tab.texts(css(".offers button"))[0] == "Gap width {widest} gives {frames}"
+}

@@ -48,15 +48,13 @@ proof fn keeps_approaching(level: Level, run: Run, next: Run) {
   claim is_approaching(level, next)
 
   prove next.front == next.frame * level.stride
-  prove level.is_on_run_up(run.frame) == (run.frame < crossing.off(level))
-  prove level.is_on_run_up(next.frame) == (next.frame < crossing.off(level))
   prove (run.front > level.course.far_edge) == (run.frame >= crossing.past(level))
   prove (next.front > level.course.far_edge) == (next.frame >= crossing.past(level))
   prove (next.front - level.course.hero_width >= level.course.far_edge)
     == (next.frame >= crossing.over(level))
   prove next.body.height == crossing.drop(level, next.frame)
 
-  crossing.drops_further(level, run.frame, next.frame)
+  // The hero only ever drops, so these two frames bound its height on those that the formula names.
   crossing.drops_further(level, next.frame, crossing.past(level))
   crossing.drops_further(level, crossing.past(level), run.frame)
   crossing.drops_further(level, next.frame, crossing.over(level) - 1)

@@ -95,7 +95,10 @@ tested, on generated designs and at the limits of the settings. The files are in
 
 **The settings**
 - No field, drag or link can put a setting outside its limits, and setting one thing changes no other.
-  Times become the nearest whole number of frames, and a tap lasts at least one (design.stet).
+  The jump's times become the nearest whole number of frames, and a tap lasts at least one. The wanted
+  window is rounded up (design.stet).
+- The wanted window changes no constant, nor the level and the tap that the strips and the verdict are
+  worked out from. The gap, the ledge and coyote time change no constant (tuning.stet, run.stet).
 - The run-up, the gap, the ledge, the hero's width and its speed are exactly those of the design
   (run.stet).
 
@@ -141,6 +144,15 @@ tested, on generated designs and at the limits of the settings. The files are in
   Nor does a tap, unless falling or letting go has less gravity than rising (takeoffs.stet). The
   correction can make the fall that gentle, and those taps are only tested.
 
+**The reach table and the offers**
+- They count takeoffs by a shortcut, which gives the same count as playing every one, and the same
+  answer for a hero that doesn't jump (tally.stet, takeoffs.stet).
+- Every tenth in a cell's stretch does what its column says. No wider one does, nor the next narrower
+  one, and a cell is empty only if none does. The rows are for just the heights in the rules above,
+  highest first (reach.stet).
+- An offer has the window, and just the frames that it names. No nearer value has the window, nor a
+  smaller one that's as near. A setting is left out only if no value works (offers.stet).
+
 ## What's only tested
 
 - The textbook's gravity for letting go of a tap under 100%, and the ideal curves that are drawn.
@@ -152,6 +164,10 @@ tested, on generated designs and at the limits of the settings. The files are in
   press, and turns their ticks back into tiles. Page tests read back its figures, tables and drawings,
   compare its strips with the rules for each preset, and play the game. The window is also compared
   with a plain model, and the hero is checked to be in the picture, on generated designs.
+- The wording of the reach table's cells, its drawing and its copy, when the offers are shown, what
+  picking a cell or an offer does, and that old figures are never shown.
+- That the picture stays put, and that it all fits a phone. Speed was only measured by hand. On the
+  slowest design, the table and the offers take under 0.1 s, after the sliders have rested for 0.2 s.
 - The JavaScript and Python code, which test/snippets.stet runs with both sets of constants, and
   compares with the page on every frame of a jump. It also runs the JavaScript with a 32-bit height,
   which does no harm, and a 32-bit speed, which does. The GDScript and C# are compared with those as
@@ -159,14 +175,18 @@ tested, on generated designs and at the limits of the settings. The files are in
 
 ## The code
 
-In site/src, rules/ has the arithmetic and its claims, and no state. workbench.stet, replay.stet and
-game.stet have the state, and views/ draws it.
+In site/src, rules/ has the arithmetic and its claims, and no state. workbench.stet, survey.stet,
+replay.stet and game.stet have the state, and views/ draws it.
 
 rules/flight.stet defines a jump a second time, for the claims to compare the code with, so don't merge
-it with motion.stet. rules/proofs/ has the lemmas. Those behind the correction rely on the limits of the
-height, the time, the faster fall and the frame rate, so widening one of those may need new bounds.
+it with motion.stet. In the same way, rules/crossing.stet is the formula that both the strips and
+tally.stet's shortcut are proved to follow. rules/proofs/ has the lemmas. Those behind the correction
+rely on the limits of the height, the time, the faster fall and the frame rate, so widening one of those
+may need new bounds.
 
 The page uses Stet's look, data table, code view, tabs, toasts, tooltips and icons. It leaves out
 extra/zoomable and extra/gestures, because the picture fits itself to the jump and a press on it is the
 jump button. It leaves out widgets/shortcuts, because a jump needs the key's release as well as its
-press, and extra/undo, because the one thing to undo is a preset, which a toast or Back does.
+press, and extra/undo, because Back undoes a preset, a picked cell and an offer. The reach table leaves
+out the data table's grid, because its cells are buttons and not values to edit, and its clipboard_text,
+because that puts quotes round plain figures such as -2.

@@ -11,6 +11,13 @@ been tried in Chromium.
     stet prove --thorough && stet test --thorough --scripts
     stet release        # writes the site to site/dist
 
+## An open question
+
+**Should the correction raise a Top fall speed that's too low to land on time?** The default jump has a
+third of a second to fall 3 tiles, which no gravity can do at 6 tiles/s. Landing on time is the older
+rule, so the page keeps it, raises the speed as little as it can, and says so. The other choice is to
+keep the speed and land late, as the textbook constants do.
+
 ## Using it
 
 1. Set the jump, the hero, the gap and your game loop, or start from a preset. The far ledge can be
@@ -55,6 +62,17 @@ been tried in Chromium.
 - **The correction lands on time by changing only the falling gravity,** and owns up to it. With
   corrected constants, the page divides falling by rising gravity, and rounds to two decimals, halves
   up. If that isn't the Faster fall setting, it gives both figures.
+- **The hero never falls faster than the top fall speed that's printed with the constants.** On each
+  step gravity changes the speed, a faster fall is cut back to that one, and the update order then
+  moves the hero by the new speed, the old one or their average. That goes for every fall, and for the
+  copied code, which follows the page's path frame for frame. The textbook's four constants and the
+  ideal arcs take no notice of it.
+- **Top fall speed is 5 to 60 tiles/s, or off.** It's off by default, in every preset and in a link that
+  leaves it out, and then it's in no number and no code. To turn it off, type "off", empty its field or
+  slide it past 60.
+- **The correction keeps your Top fall speed if any falling gravity lands on time with it.** If none
+  does, the corrected constants have the lowest top fall speed with which one does, and the page gives
+  both figures.
 - **A preset sets its own frame rate,** which is 60, or 30 for Retro.
 - **A damaged link says so.** That's one with a word that the page doesn't know, or with a setting whose
   value is missing, unreadable or out of limits. The notice names each such setting, which keeps its
@@ -68,10 +86,12 @@ been tried in Chromium.
   rounded up, down to −6, and a marked one for the present ledge. A cell is the widest gap, in tenths
   from 0.5 to 20, that the hero crosses with no jump, that has the window for a tap or a held jump, or
   that any held takeoff clears. If a narrower gap fails, it's the unbroken stretch that ends there, as
-  in "1 to 4.7" or "exactly 3.9". Nothing is narrower than 0.5, so that alone reads "0.5". A 20 is
-  marked as the page's limit, and a dash means that no gap will do.
+  in "1 to 4.7" or "exactly 3.9". Nothing is narrower than 0.5, so that alone reads "0.5". A 20 reads
+  "20+", in the copy too, and a line under the table explains that when it's there. A dash means that
+  no gap will do.
 - **Picking a cell** sets the ledge and the widest gap, and shows that column's jump. No jump keeps the
-  one that's shown. Back restores the design, which doesn't include which jump is shown.
+  one that's shown. Back restores the design, which doesn't include which jump is shown. The cell
+  stays where it was on the screen, whatever comes or goes above it.
 - **When the held jump lacks the window,** the page gives both counts, even if the gap needs no jump. It
   offers the nearest Gap width and Ledge height, in tenths, and the nearest Coyote time that would each
   give it the window alone. A tie goes to the smaller value, and an offer gives just the frames that it

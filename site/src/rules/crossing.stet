@@ -29,12 +29,24 @@ pub spec fn over(level: Level) -> Int {
   (level.course.far_edge + level.course.hero_width).ceil_div(level.stride)
 }
 
+// The speed and the height of a hero that has fallen from rest for so many steps.
+pub spec fn fall_speed(physics: Physics, steps: Int) -> Int {
+  flight.capped(physics, -2 * steps * physics.constants.fall_gravity)
+}
+
+pub spec fn fall_height(physics: Physics, steps: Int) -> Int {
+  claim result <= 0
+
+  if steps <= 0 { return 0 }
+  fall_height(physics, steps - 1)
+    + flight.climb(physics, fall_speed(physics, steps - 1), physics.constants.fall_gravity)
+}
+
 // The height on this frame of a hero that hasn't jumped.
 pub spec fn drop(level: Level, frame: Int) -> Int {
   claim result <= 0 and (frame > off(level) or result == 0)
 
-  falling = max(0, frame - off(level))
-  -falling * (falling + flight.lag(level.physics.order)) * level.physics.constants.fall_gravity
+  fall_height(level.physics, frame - off(level))
 }
 
 pub proof fn drops_further(level: Level, frame: Int, later: Int) {

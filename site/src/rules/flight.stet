@@ -10,11 +10,17 @@ spec fn gravity(physics: Physics, press: Press, frame: Int, speed: Int) -> Int {
   physics.constants.rise_gravity
 }
 
-spec fn climb(order: Order, speed: Int, pull: Int) -> Int {
-  match order {
-    :velocity_first => speed - 2 * pull
+// An upward speed, once any top fall speed has been applied to it.
+pub spec fn capped(physics: Physics, speed: Int) -> Int {
+  top = physics.top_fall_speed else return speed
+  max(speed, -2 * physics.frame_rate * top)
+}
+
+pub spec fn climb(physics: Physics, speed: Int, pull: Int) -> Int {
+  match physics.order {
+    :velocity_first => capped(physics, speed - 2 * pull)
     :position_first => speed
-    :averaged => speed - pull
+    :averaged => (speed + capped(physics, speed - 2 * pull)) / 2
   }
 }
 
@@ -25,14 +31,14 @@ pub spec fn speed(physics: Physics, press: Press, frame: Int) -> Int {
   }
 
   before = speed(physics, press, frame - 1)
-  before - 2 * gravity(physics, press, frame - 1, before)
+  capped(physics, before - 2 * gravity(physics, press, frame - 1, before))
 }
 
 pub spec fn height(physics: Physics, press: Press, frame: Int) -> Int {
   if frame <= 0 { return 0 }
   before = speed(physics, press, frame - 1)
   height(physics, press, frame - 1)
-    + climb(physics.order, before, gravity(physics, press, frame - 1, before))
+    + climb(physics, before, gravity(physics, press, frame - 1, before))
 }
 
 // With too slow a launch, a jump's first step would go down, and through the floor.
@@ -68,7 +74,7 @@ pub spec fn rise_left(physics: Physics, press: Press, frame: Int, upward: Int) -
 
   if upward <= 0 { return 0 }
   pull = gravity(physics, press, frame, upward)
-  max(0, climb(physics.order, upward, pull))
+  max(0, climb(physics, upward, pull))
     + rise_left(physics, press, frame + 1, upward - 2 * pull)
 }
 

@@ -23,10 +23,16 @@ pub data Constants {
 
 pub type FrameRate = Int where it >= 1
 
-pub data Physics { constants: Constants, order: Order, frame_rate: FrameRate }
+pub data Physics {
+  constants: Constants,
+  order: Order,
+  frame_rate: FrameRate,
+  top_fall_speed: Constant? = none,
+}
 
-// The height of the hero's feet in ticks, and how many ticks it gains in a frame.
-pub data Body { height: Int = 0, speed: Int = 0 }
+// The height of the hero's feet in ticks, and how many ticks it gains in a frame. Speeds are even,
+// so the average of two is a whole number.
+pub data Body { height: Int = 0, speed: Int = 0 } where speed % 2 == 0
 
 // The ticks in one tile.
 pub spec fn Physics.tile(self) -> Int { 2000 * @frame_rate * @frame_rate }
@@ -66,25 +72,37 @@ pub fn Physics.gravity(self, body: Body, is_held: Bool) -> Constant {
   if is_held { @constants.rise_gravity } else { @constants.release_gravity }
 }
 
+// Whether gaining so many ticks in a frame is a fall that's over the top fall speed.
+pub spec fn Physics.is_too_fast(self, climb: Int) -> Bool {
+  @top_fall_speed is some(top) and -climb > 2 * @frame_rate * top
+}
+
 pub fn Physics.step(self, body: Body, is_held: Bool) -> Body {
+  // Gravity changes the speed, and a fall that's then over the top fall speed becomes that speed.
+  spec pulled = body.speed - 2 * @gravity(body, is_held)
+  claim if @is_too_fast(pulled) {
+    @top_fall_speed is some(top) and -result.speed * @frame_rate * 1000 == top * @tile()
+  } else {
+    result.speed == pulled
+  }
+
+  // In tiles and seconds, gravity's part is a loss of g·dt with nothing rounded.
+  claim (body.speed - pulled) * @frame_rate * @frame_rate * 1000
+    == @gravity(body, is_held) * @tile()
+
   // The orders agree on the new speed, and differ only in which speed moves the hero.
-  claim result.speed == body.speed - 2 * @gravity(body, is_held)
   claim match @order {
     :velocity_first => result.height == body.height + result.speed
     :position_first => result.height == body.height + body.speed
     :averaged => 2 * (result.height - body.height) == body.speed + result.speed
   }
 
-  // In tiles and seconds, that's a loss of g·dt with nothing rounded.
-  claim (body.speed - result.speed) * @frame_rate * @frame_rate * 1000
-    == @gravity(body, is_held) * @tile()
-
-  half_pull = @gravity(body, is_held)
-  speed = body.speed - 2 * half_pull
+  var speed = body.speed - 2 * @gravity(body, is_held)
+  if @top_fall_speed is some(top) { speed = max(speed, -@ticks_per_frame(top)) }
   climb = match @order {
     :velocity_first => speed
     :position_first => body.speed
-    :averaged => body.speed - half_pull
+    :averaged => (body.speed + speed) / 2
   }
 
   Body { height: body.height + climb, speed }

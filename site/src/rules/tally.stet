@@ -78,13 +78,21 @@ fn drop(level: Level, at: Milestones, frame: Int) -> Int {
 
   (physics, frames) = (level.physics, frame - at.off)
   if frames <= 0 { return 0 }
-  pulls = match physics.order {
-    :velocity_first => frames * (frames + 1)
-    :position_first => frames * (frames - 1)
-    :averaged => frames * frames
+
+  // The hero gains speed freely for some steps, and has its last speed for any others.
+  gravity = physics.constants.fall_gravity
+  var free = frames, last_speed = 2 * gravity * frames
+  if physics.top_fall_speed is some(top) and last_speed > physics.ticks_per_frame(top) {
+    last_speed = physics.ticks_per_frame(top)
+    free = last_speed / (2 * gravity)
   }
 
-  -pulls * physics.constants.fall_gravity
+  sum_of_speeds = gravity * free * (free + 1) + (frames - free) * last_speed
+  match physics.order {
+    :velocity_first => -sum_of_speeds
+    :position_first => last_speed - sum_of_speeds
+    :averaged => last_speed / 2 - sum_of_speeds
+  }
 }
 
 // Whether the hero gets across with no jump at all.

@@ -27,7 +27,7 @@ test "the count is what playing gives on ties, in coyote time, and for a hero th
   design.set(:coyote, each(0, 12))
   design.set_order(each(Order.all))
   design.set_full_footing(each(false, true))
-  physics = tuning.textbook(design)
+  physics = Physics { ..tuning.textbook(design), top_fall_speed: each(none, some(5000), 12_500) }
   for gap in 50..=1000 by 25 {
     for ledge in -400..=250 by 25 {
       design.set(:gap, gap)

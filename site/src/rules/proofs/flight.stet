@@ -181,9 +181,9 @@ pub proof fn takes_a_step(physics: Physics, frame: Int) {
 
   spec upward = speed(physics, :held, frame)
   spec pull = gravity(physics, :held, frame, upward)
-  claim speed(physics, :held, frame + 1) == upward - 2 * pull
+  claim speed(physics, :held, frame + 1) == capped(physics, upward - 2 * pull)
   claim height(physics, :held, frame + 1)
-    == height(physics, :held, frame) + climb(physics.order, upward, pull)
+    == height(physics, :held, frame) + climb(physics, upward, pull)
 }
 
 // One frame of any jump, for proofs that follow it beside the code that steps it.
@@ -192,9 +192,9 @@ pub proof fn steps_on(physics: Physics, press: Press, frame: Int) {
 
   spec upward = speed(physics, press, frame)
   spec pull = gravity(physics, press, frame, upward)
-  claim speed(physics, press, frame + 1) == upward - 2 * pull
+  claim speed(physics, press, frame + 1) == capped(physics, upward - 2 * pull)
   claim height(physics, press, frame + 1)
-    == height(physics, press, frame) + climb(physics.order, upward, pull)
+    == height(physics, press, frame) + climb(physics, upward, pull)
 }
 
 // A jump that has begun to come down is lower on every frame after that.

@@ -2,28 +2,37 @@
 import ./motion { Order, Press }
 
 // A setting with decimals counts hundredths of its unit, so a height of 300 is three tiles.
-pub table Setting | label: Str      | unit: Str | has_decimals: Bool | low: Int | high: Int | step: Int {
-  height          | "Jump height"   | "tiles"   | true               | 50       | 1000      | 10
-  duration        | "Time in air"   | "s"       | true               | 30       | 200       | 5
-  fall            | "Faster fall"   | "×"       | true               | 100      | 400       | 10
-  tap_height      | "Tap height"    | "%"       | false              | 10       | 100       | 5
-  tap_time        | "Tap lasts"     | "ms"      | false              | 10       | 300       | 10
-  run_speed       | "Run speed"     | "tiles/s" | true               | 200      | 2000      | 10
-  width           | "Hero width"    | "tiles"   | true               | 10       | 300       | 5
-  coyote          | "Coyote time"   | "frames"  | false              | 0        | 12        | 1
-  gap             | "Gap width"     | "tiles"   | true               | 50       | 2000      | 10
-  ledge           | "Ledge height"  | "tiles"   | true               | -600     | 1000      | 10
-  run_up          | "Run-up"        | "tiles"   | true               | 100      | 2000      | 10
-  frame_rate      | "Frame rate"    | "fps"     | false              | 20       | 240       | 1
-  tile_size       | "Tile size"     | "px"      | false              | 1        | 256       | 1
-  window          | "Wanted window" | "ms"      | false              | 10       | 500       | 10
+pub table Setting | label: Str       | unit: Str | has_decimals: Bool | low: Int | high: Int | step: Int {
+  height          | "Jump height"    | "tiles"   | true               | 50       | 1000      | 10
+  duration        | "Time in air"    | "s"       | true               | 30       | 200       | 5
+  fall            | "Faster fall"    | "×"       | true               | 100      | 400       | 10
+  top_fall_speed  | "Top fall speed" | "tiles/s" | true               | 500      | 6000      | 10
+  tap_height      | "Tap height"     | "%"       | false              | 10       | 100       | 5
+  tap_time        | "Tap lasts"      | "ms"      | false              | 10       | 300       | 10
+  run_speed       | "Run speed"      | "tiles/s" | true               | 200      | 2000      | 10
+  width           | "Hero width"     | "tiles"   | true               | 10       | 300       | 5
+  coyote          | "Coyote time"    | "frames"  | false              | 0        | 12        | 1
+  gap             | "Gap width"      | "tiles"   | true               | 50       | 2000      | 10
+  ledge           | "Ledge height"   | "tiles"   | true               | -600     | 1000      | 10
+  run_up          | "Run-up"         | "tiles"   | true               | 100      | 2000      | 10
+  frame_rate      | "Frame rate"     | "fps"     | false              | 20       | 240       | 1
+  tile_size       | "Tile size"      | "px"      | false              | 1        | 256       | 1
+  window          | "Wanted window"  | "ms"      | false              | 10       | 500       | 10
 }
+
+// The value of a setting that's turned off.
+pub const off = 0
+
+pub fn Setting.can_be_off(self) -> Bool { self == :top_fall_speed }
+
+pub fn Setting.is_off(self, value: Int) -> Bool { @can_be_off() and value == off }
 
 pub fn Setting.allows(self, value: Int) -> Bool {
   // The other claims here name this function, so it needs one of its own.
-  claim result == not (value < @low or value > @high)
+  claim result
+    == (not (value < @low or value > @high) or (self == :top_fall_speed and value == off))
 
-  @low <= value <= @high
+  @low <= value <= @high or @is_off(value)
 }
 
 fn Setting.scale(self) -> F64 {
@@ -37,9 +46,10 @@ pub fn Setting.number(self, value: Int) -> F64 { F64(value) / @scale() }
 pub fn Setting.read(self, text: Str) -> Int? {
   claim if result is some(value) { @allows(value) }
 
+  if @can_be_off() and text.trim().equals_no_case_ascii("off") { return off }
   number = try text.trim().replace(",", ".").replace("−", "-").to_float()
   value = try (number * @scale()).round().to_int()
-  if @allows(value) { value } else { none }
+  if @low <= value <= @high { value } else { none }
 }
 
 // The closest value that's a whole number of steps, and within the limits.
@@ -54,6 +64,7 @@ pub type Design {
   pub readonly height: Int = 300,
   pub readonly duration: Int = 80,
   pub readonly fall: Int = 180,
+  pub readonly top_fall_speed: Int = off,
   pub readonly tap_height: Int = 50,
   pub readonly tap_time: Int = 80,
   pub readonly run_speed: Int = 700,
@@ -79,6 +90,7 @@ pub fn Design.get(self, setting: Setting) -> Int {
     :height => @height
     :duration => @duration
     :fall => @fall
+    :top_fall_speed => @top_fall_speed
     :tap_height => @tap_height
     :tap_time => @tap_time
     :run_speed => @run_speed
@@ -105,6 +117,7 @@ pub fn Design.set(edit self, setting: Setting, value: Int) {
     :height => @height = value
     :duration => @duration = value
     :fall => @fall = value
+    :top_fall_speed => @top_fall_speed = value
     :tap_height => @tap_height = value
     :tap_time => @tap_time = value
     :run_speed => @run_speed = value

@@ -35,3 +35,11 @@ test "the wanted window is rounded up to whole frames" {
     expect design.wanted_frames() == frames
   }
 }
+
+test "the top fall speed is off or from 5 to 60, and no other setting can be off" {
+  setting = Setting.top_fall_speed
+  expect Design().top_fall_speed == off and setting.read(" Off ") == off
+  expect setting.read("5") == 500 and setting.read("12,55") == 1255 and setting.read("60") == 6000
+  expect setting.read(each("", "0", "4.99", "60.01", "60.1", "of")) is none
+  expect Setting.all.count(it => it.read("off") is not none) == 1
+}

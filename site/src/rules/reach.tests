@@ -32,6 +32,13 @@ test "a short run-up makes narrow gaps fail, and a fast hero gets to the page's 
   expect row_text("corrected~run_speed~20", -600) == "9.9, 12.9, 19.6, 20 (page's limit)"
 }
 
+test "a top fall speed brings low ledges within reach" {
+  expect row_text("", -600) == "4, 5, 7.3, 7.9"
+  expect row_text("top_fall_speed~12", -600) == "5, 6.3, 9.2, 9.8"
+  expect row_text("top_fall_speed~12", 100) == "–, 2.1, 5.1, 5.7"
+  expect row_text("corrected~top_fall_speed~20", -600) == "4, 5.2, 7.8, 8.4"
+}
+
 test "a stretch is only spelled out if a narrower gap fails" {
   for (narrowest, widest, text) in [
     (390, 390, "exactly 3.9"),

@@ -44,3 +44,12 @@ test "without a jump, the hero falls in, runs into a step, or drops onto a low l
   expect run_until(short_level(gap: 50, ledge: 100), 99).outcome == :hit_side
   expect run_until(short_level(gap: 100, ledge: -200), 99).outcome == :cleared
 }
+
+test "a hero that runs off the ledge falls no faster than its top fall speed" {
+  design = design_with([(:coyote, 12), (:gap, 670), (:top_fall_speed, 600)])
+  level = Level(design, tuning.textbook(design))
+
+  // Its back leaves the ledge on frame 50, and 6 tiles/s is 0.1 tiles a step.
+  drops = [0, 7, 12].map(steps => level.physics.tiles(-run_until(level, 50 + steps).body.height))
+  expect drops.map(it => it.to_fixed(3)) == ["0.000", "0.400", "0.900"]
+}

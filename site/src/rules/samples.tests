@@ -1,5 +1,5 @@
 // Designs for the tests of the rules.
-import ./design { Design, Setting }
+import ./design { Design, Setting, off }
 import ./motion { Order, Physics }
 import ./tuning
 
@@ -14,7 +14,13 @@ pub fn design_with(changes: [(Setting, Int)]) -> Design {
 }
 
 // A generated value that stands for any design at all. Each setting has one of the numbers.
-pub data Sample { numbers: [i16; 14], order: Order, is_corrected: Bool, needs_full_footing: Bool }
+pub data Sample {
+  numbers: [i16; 15],
+  has_top_fall_speed: Bool,
+  order: Order,
+  is_corrected: Bool,
+  needs_full_footing: Bool,
+}
 
 pub fn Sample.design(self) -> Design {
   var design = Design()
@@ -22,6 +28,7 @@ pub fn Sample.design(self) -> Design {
     design.set(setting, setting.low + Int(@numbers[i]).floor_mod(setting.high - setting.low + 1))
   }
 
+  if not @has_top_fall_speed { design.set(:top_fall_speed, off) }
   design.set_order(@order)
   design.set_corrected(@is_corrected)
   design.set_full_footing(@needs_full_footing)

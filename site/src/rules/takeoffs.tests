@@ -74,13 +74,17 @@ fn model_clears(level: Level, takeoff: Int, press: Press) -> Bool {
 
       rising = if is_held { constants.rise_gravity } else { constants.release_gravity }
       pull = if speed > 0 { rising } else { constants.fall_gravity }
-      height += speed - match level.physics.order {
-        :velocity_first => 2 * pull
-        :position_first => 0
-        :averaged => pull
+      old_speed = speed
+      speed -= 2 * pull
+      if level.physics.top_fall_speed is some(top) and -speed > top * 2 * level.physics.frame_rate {
+        speed = -top * 2 * level.physics.frame_rate
       }
 
-      speed -= 2 * pull
+      height += match level.physics.order {
+        :velocity_first => speed
+        :position_first => old_speed
+        :averaged => (old_speed + speed) / 2
+      }
     }
 
     frame += 1

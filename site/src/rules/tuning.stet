@@ -1,5 +1,5 @@
 // Chooses the constants for a design, either from the textbook or corrected for the game's frames.
-import ./design { Design, Setting }
+import ./design { Design, Setting, off }
 import ./flight
 import ./ideal { Ideal, hardest_release }
 import ./motion { Constant, Constants, Physics, Press }
@@ -14,6 +14,7 @@ const margin = 1
 pub fn textbook(design: Design) -> Physics {
   claim result.constants == Ideal(design).constants() and ideal.suits(result.constants, design)
   claim result.order == design.order and result.frame_rate == design.frame_rate
+  claim (result.top_fall_speed else 0) == design.top_fall_speed * 10
   claim flight.leaves_the_ground(result)
   claim if design.tap_height == 100 { has_plain_release(result) and flight.has_one_jump(result) }
 
@@ -21,6 +22,7 @@ pub fn textbook(design: Design) -> Physics {
     constants: Ideal(design).constants(),
     order: design.order,
     frame_rate: design.frame_rate,
+    top_fall_speed: if design.top_fall_speed == off { none } else { design.top_fall_speed * 10 },
   }
 
   proof ideal.suits_its_design(design)
@@ -29,7 +31,8 @@ pub fn textbook(design: Design) -> Physics {
 }
 
 // Keeps the textbook's rise gravity, and tunes the other three constants against the stepped jump.
-// Each has one goal, which the constants that are tuned after it can't disturb.
+// Each has one goal, which the constants that are tuned after it can't disturb. A top fall speed is
+// only raised if no falling gravity could land on time with it.
 pub fn corrected(design: Design) -> Physics {
   claim is_on_height(result, design) and is_tap_high_enough(result, design)
   claim flight.leaves_the_ground(result) and flight.lands_on(result, :held, design.air_frames())
@@ -40,14 +43,18 @@ pub fn corrected(design: Design) -> Physics {
   claim result.order == design.order and result.frame_rate == design.frame_rate
   claim result.constants.rise_gravity == start.rise_gravity
   claim has_gentlest_launch(result, design.height * 10, 2 * start.launch_speed)
-  claim has_gentlest_fall(result, design.air_frames(), 16 * start.fall_gravity)
+  claim has_gentlest_fall(result, design.air_frames(), hardest_fall(result, start.fall_gravity))
   claim if design.tap_height < 100 {
     has_hardest_release(result, design.tap(), design.height * design.tap_height / 10)
   }
 
   var physics = textbook(design)
-  physics.constants.launch_speed = launch_speed_for(physics, design.height * 10)
+  physics.constants.launch_speed = launch_speed_for(with_top(physics, none), design.height * 10)
   spec launched = physics
+  if physics.top_fall_speed is some(asked) {
+    physics.top_fall_speed = top_fall_speed_for(physics, asked, design)
+  }
+
   physics.constants.fall_gravity = fall_gravity_for(physics, design.air_frames())
   spec timed = physics
 
@@ -136,6 +143,21 @@ fn with_release(physics: Physics, release_gravity: Constant) -> Physics {
   Physics { ..physics, constants: Constants { ..physics.constants, release_gravity } }
 }
 
+fn with_top(physics: Physics, top_fall_speed: Constant?) -> Physics {
+  Physics { ..physics, top_fall_speed }
+}
+
+// The quickest fall that a top fall speed allows, which gets to that speed in one step.
+fn plunging(physics: Physics, top: Constant) -> Physics {
+  with_fall(with_top(physics, top), top * physics.frame_rate)
+}
+
+// The most falling gravity that's tried. With a top fall speed, any more would change nothing.
+fn hardest_fall(physics: Physics, textbook_gravity: Constant) -> Int {
+  top = physics.top_fall_speed else return 16 * textbook_gravity
+  plunging(physics, top).constants.fall_gravity
+}
+
 // Whether a jump passes a height, in thousandths of a tile, by the margin.
 spec fn passes(physics: Physics, press: Press, height: Int) -> Bool {
   flight.peak(physics, press) * 1000 >= (height + margin) * physics.tile()
@@ -156,15 +178,29 @@ fn launch_speed_for(physics: Physics, height: Int) -> Constant {
   })
 }
 
+// The lowest top fall speed, from the one that was asked for, at which a fall can be in time.
+fn top_fall_speed_for(physics: Physics, asked: Constant, design: Design) -> Constant {
+  // Four times the jump's height in each frame is enough for any order.
+  fastest = asked + 4 * design.height * 10 * design.frame_rate
+  lowest(asked, fastest, top => gets_down_in(plunging(physics, top), design.air_frames()))
+}
+
 // The gentlest fall that's back on the ground in time.
 fn fall_gravity_for(physics: Physics, air_frames: Int) -> Constant {
   proved require air_frames >= 1
-  claim is_fall_found(with_fall(physics, result), air_frames, 16 * physics.constants.fall_gravity)
+  claim is_fall_found(
+    with_fall(physics, result),
+    air_frames,
+    hardest_fall(physics, physics.constants.fall_gravity),
+  )
 
-  lowest(1, 16 * physics.constants.fall_gravity, gravity => {
-    height = with_fall(physics, gravity).arc(:held).heights.get(air_frames) else return true
-    height <= -physics.ticks(margin)
-  })
+  hardest = hardest_fall(physics, physics.constants.fall_gravity)
+  lowest(1, hardest, gravity => gets_down_in(with_fall(physics, gravity), air_frames))
+}
+
+fn gets_down_in(physics: Physics, air_frames: Int) -> Bool {
+  height = physics.arc(:held).heights.get(air_frames) else return true
+  height <= -physics.ticks(margin)
 }
 
 // The hardest release that still lets a tap reach the height.

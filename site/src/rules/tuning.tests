@@ -26,6 +26,7 @@ test "a corrected jump reaches its height, and lands on its frame" (sample: Samp
 test "the correction holds for the shortest jumps, which have very few frames to work with" {
   set_time_limit(120s)
   var design = design_with([(:height, each(50, 1000)), (:fall, each(100, 250, 400))])
+  design.set(:top_fall_speed, each(off, 500, 6000))
   design.set_order(each(Order.all))
   for frame_rate in 20..=30 {
     for duration in 30..=45 {
@@ -38,6 +39,7 @@ test "the correction holds for the shortest jumps, which have very few frames to
 
 test "the correction holds for the longest jumps, whose constants have the fewest digits" {
   var design = design_with([(:height, each(50, 1000)), (:duration, 200), (:frame_rate, 240)])
+  design.set(:top_fall_speed, each(off, 500, 6000))
   design.set_order(each(Order.all))
   expect_on_target(design)
 }
@@ -60,4 +62,23 @@ test "the default tap is corrected to half the height" {
 test "at a tap height of 100%, a press that's quicker than the tap rises as high as a held one" {
   design = design_with([(:duration, 50), (:fall, 100), (:tap_height, 100), (:tap_time, 300)])
   expect peak(corrected(design), :tapped(5)) == peak(corrected(design), :held)
+}
+
+test "a top fall speed changes none of the textbook's four constants" (sample: Sample) {
+  design = sample.design()
+  expect textbook(design).constants == textbook(design.changed(:top_fall_speed, off)).constants
+}
+
+test "a top fall speed that a level jump never gets to changes no corrected constant" {
+  expect corrected(design_with([(:top_fall_speed, 2000)])) == with_top(corrected(Design()), 20_000)
+}
+
+test "the correction keeps a top fall speed that can land on time, and raises one that can't" {
+  // The rise ends on frame 29, at 2.993404 tiles. Getting 0.001 below the ground in the 19 frames
+  // that are left takes 9.45601 tiles/s.
+  for (asked, given) in [(1200, 12_000), (946, 9460), (945, 9457), (500, 9457)] {
+    design = design_with([(:top_fall_speed, asked)])
+    expect corrected(design).top_fall_speed == given
+    expect_on_target(design)
+  }
 }

@@ -28,7 +28,9 @@ pub fn milliseconds(physics: Physics, frame_count: Int) -> Text {
   "{fixed(physics.seconds(frame_count) * 1000.0, 0)} ms"
 }
 
-pub fn setting_value(setting: Setting, value: Int) -> Text { short(setting.number(value)) }
+pub fn setting_value(setting: Setting, value: Int) -> Text {
+  if setting.is_off(value) { "off" } else { short(setting.number(value)) }
+}
 
 expect thousandths(13_005) == "13.005" and thousandths(40) == "0.040"
 

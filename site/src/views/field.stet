@@ -7,6 +7,7 @@ table hint(setting: Setting) -> Str {
   :height     => "How high the hero's feet get when the button is held."
   :duration   => "From takeoff to landing, on level ground, with the button held."
   :fall       => "How many times stronger gravity is on the way down. 1 gives an even arc."
+  :top_fall_speed => "The hero never falls faster than this. For no limit, type off or slide to the far end."
   :tap_height => "How high a quick tap should go, as a share of the full jump."
   :tap_time   => "How long the button stays down in a quick tap."
   :run_speed  => "The hero keeps this speed on the ground and in the air."

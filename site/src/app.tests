@@ -103,6 +103,38 @@ test "nothing is said of a corrected fall that rounds to the one that was asked 
   expect constants(tab)[1..3] == ["96.000", "96.103"] and text_of(tab, ".changed-fall") == ""
 }
 
+test "a top fall speed is printed with the constants, and brings a low ledge within reach" {
+  tab = open_tab("/?jump=gap~8.5~ledge~-6")
+  expect text_of(tab, ".gap h2").starts_with("Not cleared") and constants(tab).size == 4
+  enter(tab, "Top fall speed", "12")
+  expect text_of(tab, ".gap h2") == "Cleared by a held jump on frames 38 to 49"
+  expect constants(tab) == ["13.090", "28.559", "51.406", "112.834", "12.000"]
+  wait(1s)
+  expect text_of(tab, ".reach tbody tr:last-of-type td") == "-6 now | 5 | 6.3 | 9.2 | 9.8"
+}
+
+test "a top fall speed leaves the hero higher for a jump in coyote time" {
+  tab = open_tab("/?jump=coyote~12~gap~6.7")
+  expect text_of(tab, ".gap h2").starts_with("Not cleared")
+  enter(tab, "Top fall speed", "6")
+  expect text_of(tab, ".gap h2") == "Cleared by a held jump on frames 52 to 61"
+}
+
+test "the correction lands on time under a top fall speed, and owns up if it has to raise that" {
+  tab = open_tab("/?jump=corrected~top_fall_speed~20")
+  expect text_of(tab, ".gap h2") == "Cleared by a held jump on frames 34 to 49"
+  for (asked, printed) in [("20", "20.000"), ("12", "12.000"), ("6", "9.457")] {
+    enter(tab, "Top fall speed", asked)
+    expect constants(tab)[4] == printed and accuracy(tab).ends_with("48 frames, as you asked.")
+    expect tab.count(css(".raised-speed")) == if asked == "6" { 1 } else { 0 }
+  }
+
+  expect text_of(tab, ".raised-speed")
+    .starts_with("To land on time, the top fall speed is 9.457 tiles/s. You asked for 6,")
+  tab.click("Textbook")
+  expect constants(tab)[4] == "6.000" and tab.count(css(".raised-speed")) == 0
+}
+
 test "an entry that can't be used is explained, and changes nothing" {
   tab = open_tab("/")
   before = constants(tab)

@@ -74,8 +74,7 @@ pub spec fn rise_left(physics: Physics, press: Press, frame: Int, upward: Int) -
 
   if upward <= 0 { return 0 }
   pull = gravity(physics, press, frame, upward)
-  max(0, climb(physics, upward, pull))
-    + rise_left(physics, press, frame + 1, upward - 2 * pull)
+  max(0, climb(physics, upward, pull)) + rise_left(physics, press, frame + 1, upward - 2 * pull)
 }
 
 pub spec fn peak(physics: Physics, press: Press) -> Int {

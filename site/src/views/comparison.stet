@@ -65,6 +65,9 @@ pub view ComparisonCard() {
     </header>
     <p class="muted">
       "{explanation(workbench.design.order)} The correction tunes the launch speed until the highest frame reaches your height, then the fall until it lands on time, and then the tap."
+      if workbench.physics.top_fall_speed is not none {
+        " The ideal curve has no top fall speed, so the frames may come down later than it does."
+      }
     </p>
     <div class="charts"><chart.WholeChart/><chart.PeakChart/></div>
     <data_table.Table table={@table} label="Ideal and stepped jumps"/>

@@ -1,6 +1,7 @@
 dl {
   display: grid;
-  grid-template-columns: repeat(4, 1fr);
+  grid-auto-columns: 1fr;
+  grid-auto-flow: column;
   gap: 0.5rem 1rem;
   margin: 0;
 }
@@ -18,5 +19,5 @@ dd b { color: var(--foreground); font: 600 1.3rem var(--mono) }
 }
 
 @media (width < 620px) {
-  dl { grid-template-columns: 1fr 1fr }
+  dl { grid-auto-flow: row; grid-template-columns: 1fr 1fr }
 }

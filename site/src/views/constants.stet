@@ -1,4 +1,4 @@
-// The four constants, and whether they give the jump that was asked for.
+// The constants, and whether they give the jump that was asked for.
 import ../rules/report
 import ../rules/wording
 import ../workbench
@@ -19,9 +19,13 @@ pub view ConstantsCard() {
       <Figure name="Gravity rising" value={@constants.rise_gravity} unit="tiles/s²"/>
       <Figure name="Gravity falling" value={@constants.fall_gravity} unit="tiles/s²"/>
       <Figure name="Gravity once let go" value={@constants.release_gravity} unit="tiles/s²"/>
+      if workbench.physics.top_fall_speed is some(top) {
+        <Figure name="Top fall speed" value={top} unit="tiles/s"/>
+      }
     </dl>
     <Accuracy/>
     <ChangedFall/>
+    <RaisedTopFallSpeed/>
     <TapLimit/>
   </section>
 }
@@ -70,6 +74,17 @@ view ChangedFall() {
   <p class="note changed-fall">
     "To land on time, the fall is {wording.setting_value(:fall, fall)}×. You asked for {wording.setting_value(:fall, design.fall)}×."
   </p>
+}
+
+view RaisedTopFallSpeed() {
+  top = workbench.physics.top_fall_speed else return
+  asked = wording.setting_value(:top_fall_speed, workbench.design.top_fall_speed)
+
+  if top != workbench.textbook.top_fall_speed {
+    <p class="note raised-speed">
+      "To land on time, the top fall speed is {wording.thousandths(top)} tiles/s. You asked for {asked}, which is too slow at any gravity. To keep it, try a longer or a lower jump."
+    </p>
+  }
 }
 
 // A tap can be too long, or a frame too slow, for the hero to stop as low as was asked.

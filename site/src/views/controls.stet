@@ -8,7 +8,10 @@ import ./field { Field }
 
 pub view Controls() {
   <aside class="controls" aria-label="Your design">
-    <Group title="The jump" settings={[:height, :duration, :fall, :tap_height, :tap_time]}/>
+    <Group
+      title="The jump"
+      settings={[:height, :duration, :fall, :top_fall_speed, :tap_height, :tap_time]}
+    />
     <Group title="The hero" settings={[:run_speed, :width, :coyote]}/>
     <Group title="The gap" settings={[:gap, :ledge, :run_up]}>
       <label class="check">

@@ -1,4 +1,4 @@
-import test_tabs { BrowserTab }
+import test_tabs { BrowserTab, open_tab }
 import ../steps { enter, open_small_design, text_of }
 
 with test_tabs
@@ -32,4 +32,19 @@ test "speeds are in tiles a second at any frame rate" {
   tab.click("Show the numbers")
   enter(tab, "Frame rate", "50")
   expect column(tab, 5).starts_with("0.000 | 18.000 | 16.000 | ")
+}
+
+test "each order gets to the top fall speed on the same frame, at its own height, and stays at it" {
+  tab = open_tab("/?jump=top_fall_speed~12~ledge~0")
+  tab.click("Show the numbers")
+  for (order, heights) in [
+    ("Velocity first", "1.337 1.137"),
+    ("Position first", "1.755 1.555"),
+    ("Averaged", "1.546 1.346"),
+  ] {
+    tab.click(order)
+    speeds = column(tab, 5).split_text(" | ").list()
+    expect speeds.find("-12.000") == 42 and speeds[42..].all(it => it == "-12.000")
+    expect column(tab, 3).split_text(" | ").list()[42..44].join(" ") == heights
+  }
 }

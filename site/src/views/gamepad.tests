@@ -116,3 +116,18 @@ test "a hero runs over a crack in level ground, even when the whole of it has to
   expect text_of(tab, ".score b") == "Landed 1 of 1"
   expect text_of(tab, ".gap .note").contains("without jumping at all")
 }
+
+test "the player's hero has the top fall speed too" {
+  // At a quarter of a tile a frame, it takes eight frames off the ledge to get down to this one.
+  tab = open_small_design()
+  enter(tab, "Gap width", "4")
+  enter(tab, "Ledge height", "-2")
+  for (top, score) in [("off", "Landed 0 of 1"), ("5", "Landed 1 of 1")] {
+    enter(tab, "Top fall speed", top)
+    tab.click("Try it yourself")
+    wait(3s)
+    expect text_of(tab, ".score b") == score
+  }
+
+  expect hero_position(tab) == (5.0, -2.0)
+}

@@ -137,6 +137,27 @@ test "a link from before there was a wanted window opens with 100 ms, and no not
   expect notice(tab) == ""
 }
 
+test "the top fall speed survives a copied link, a preset turns it off, and Back restores it" {
+  tab = open_tab("/")
+  enter(tab, "Top fall speed", "12.5")
+  tab.click("Copy link")
+  (_, query) = (tab.copied() else "").cut('?')
+  expect open_tab("/?{query else ""}").value("Top fall speed") == "12.5"
+  tab.click(each(Preset.all).label)
+  expect tab.value("Top fall speed") == "off"
+  tab.back()
+  expect tab.value("Top fall speed") == "12.5"
+}
+
+test "a link with a top fall speed of 61 is damaged, and one from before there was any isn't" {
+  tab = open_tab("/?jump=top_fall_speed~61")
+  expect notice(tab) == "{damaged} Check Top fall speed." and tab.value("Top fall speed") == "off"
+  jump = "height~4~duration~0.8~fall~1.8~tap_height~50~tap_time~80~run_speed~7~width~0.8~coyote~0"
+  rest = "gap~4~ledge~1~run_up~5~frame_rate~60~tile_size~16~window~100~velocity_first"
+  older = open_tab("/?jump={jump}~{rest}")
+  expect older.value("Top fall speed") == "off" and notice(older) == ""
+}
+
 type Move = edit_gap | click_preset | key_preset | undo | pause | linger
 
 fn shown(tab: BrowserTab) -> (Text, Text) { (tab.value("Jump height"), tab.value("Gap width")) }

@@ -44,6 +44,13 @@ test "a setting where no value works is left out" {
     == ["Gap width 5.2 gives 6 frames", "Ledge height -2.5 gives 6 frames"]
 }
 
+test "the offers go by the top fall speed" {
+  tab = open_tab("/?jump=top_fall_speed~12~gap~9.5~ledge~-6")
+  wait(1s)
+  expect text_of(tab, ".shortfall > p") == "The held jump has 3 frames of the 6 wanted."
+  expect offers(tab) == ["Gap width 9.2 gives 6 frames", "Coyote time 3 gives 6 frames"]
+}
+
 test "a gap that's too narrow is offered a wider one" {
   tab = open_corrected("run_up~1~gap~0.5~ledge~2")
   expect text_of(tab, ".shortfall > p") == "The held jump has 1 frame of the 6 wanted."

@@ -4,12 +4,12 @@
 import exec
 import /site/src/rules/design { Design }
 import /site/src/rules/link
-import /site/src/rules/motion { Order, Press }
+import /site/src/rules/motion { Body, Order, Physics, Press }
 import /site/src/rules/presets { Preset }
 import /site/src/rules/snippet { Language, Target }
 import /site/src/rules/tuning
 
-// Prints the hero's y after each frame, and then its x.
+// Prints the hero's y after each frame, and then its x. If the button is never held, it just falls.
 fn command(language: Language, code: Str, frames: Int, held_frames: Int) -> List<Text> {
   if language == :javascript {
     [
@@ -19,7 +19,7 @@ fn command(language: Language, code: Str, frames: Int, held_frames: Int) -> List
         {code}
         const hero = \{ x: 0, y: 0, vy: 0 };
         for (let i = 0; i < {frames}; i++) \{
-          step(hero, i == 0, i < {held_frames});
+          step(hero, i == 0 && i < {held_frames}, i < {held_frames});
           console.log(String(hero.y));
         }
         console.log(String(hero.x));
@@ -34,7 +34,7 @@ fn command(language: Language, code: Str, frames: Int, held_frames: Int) -> List
         import types
         hero = types.SimpleNamespace(x=0, y=0, vy=0)
         for i in range({frames}):
-            step(hero, i == 0, i < {held_frames})
+            step(hero, i == 0 and i < {held_frames}, i < {held_frames})
             print(hero.y)
         print(hero.x)
         """,
@@ -46,18 +46,31 @@ fn run(words: List<Text>) -> List<F64> {
   exec.output(exec.any_command(words), timeout: 60s).lines().filter_map(line => line.to_float())
 }
 
+const no_press = Press.tapped(0)
+
+// The page's height after each step, down to the floor of its deepest pit.
+fn path(physics: Physics, press: Press) -> List<Int> {
+  var body = if press == no_press { Body {} } else { physics.launch(Body {}) }
+  var heights = List<Int>()
+  while body.height > physics.ticks(-8000) {
+    body = physics.step(body, press.is_down(heights.size))
+    heights.push(body.height)
+  }
+
+  heights
+}
+
 fn agrees(design: Design, target: Target, press: Press) -> Bool {
   physics = if design.is_corrected { tuning.corrected(design) } else { tuning.textbook(design) }
-  arc = physics.arc(press)
+  heights = path(physics, press)
   pixels = design.number(:tile_size)
-  var expected = arc.heights[1..].map(
-    height => physics.tiles(height) * if target.is_y_down { -pixels } else { pixels }
-  )
-  expected.push(physics.seconds(arc.air_frames()) * design.number(:run_speed) * pixels)
+  var expected =
+    heights.map(height => physics.tiles(height) * if target.is_y_down { -pixels } else { pixels })
+  expected.push(physics.seconds(heights.size) * design.number(:run_speed) * pixels)
 
-  held_frames = if press is :tapped(frames) { frames } else { arc.air_frames() }
+  held_frames = if press is :tapped(frames) { frames } else { heights.size }
   words =
-    command(target.language, snippet.write(design, physics, target), arc.air_frames(), held_frames)
+    command(target.language, snippet.write(design, physics, target), heights.size, held_frames)
   printed = run(words)
   printed.size == expected.size
     and printed.size.all_below(i => printed[i].is_near(expected[i], 1e-6))
@@ -96,8 +109,17 @@ const close_calls: List<Text> = [
   "height~0.6~duration~1.2~fall~3.2~frame_rate~239~tile_size~1",
 ]
 
+// The correction keeps the second's top fall speed, and raises the third's. In the last, one step
+// takes the hero from rising to its top fall speed.
+const capped_falls: List<Text> = [
+  "top_fall_speed~12",
+  "top_fall_speed~12.55~tile_size~7~corrected",
+  "top_fall_speed~6~corrected",
+  "top_fall_speed~5~height~10~duration~0.33~frame_rate~20",
+]
+
 fn designs() -> List<Design> {
-  var found = close_calls.map(settings => link.read(settings))
+  var found = (close_calls + capped_falls).map(settings => link.read(settings))
   for preset in Preset.all {
     for is_corrected in [false, true] {
       var design = preset.applied_to(Design())
@@ -126,7 +148,12 @@ fn main() -> u8 {
       }
 
       for language in [Language.javascript, Language.python] {
-        for (is_y_down, press) in [(true, Press.held), (false, design.tap()), (false, Press.held)] {
+        for (is_y_down, press) in [
+          (true, Press.held),
+          (false, design.tap()),
+          (false, Press.held),
+          (true, no_press),
+        ] {
           if agrees(design, Target { language, is_y_down }, press) { continue }
           Log.line("{language.name} differs for {link.write(design)}, y down: {is_y_down}")
           failures += 1

@@ -1,6 +1,6 @@
 // Code to paste into a game, with the same constants and the same update order as the page steps.
 import ./design { Design }
-import ./motion { Order, Physics }
+import ./motion { Physics }
 import ./wording
 
 pub table Language | label: Str   | file: Str | comment: Str | indent: Str | line_end: Str {
@@ -20,7 +20,7 @@ pub data Target { language: Language, is_y_down: Bool }
 
 pub fn write(design: Design, physics: Physics, target: Target) -> Text {
   lines = heading(design, target) + declarations(design, physics, target.language) + [""]
-  (lines + step_function(design, physics.order, target)).join("\n")
+  (lines + step_function(design, physics, target)).join("\n")
 }
 
 fn heading(design: Design, target: Target) -> List<Text> {
@@ -35,13 +35,14 @@ fn heading(design: Design, target: Target) -> List<Text> {
 
 fn declarations(design: Design, physics: Physics, language: Language) -> List<Text> {
   constants = physics.constants
-  lengths = [
+  var lengths: List<(Str, Int)> = [
     ("RUN_SPEED", design.run_speed * 10),
     ("LAUNCH_SPEED", constants.launch_speed),
     ("RISE_GRAVITY", constants.rise_gravity),
     ("FALL_GRAVITY", constants.fall_gravity),
     ("RELEASE_GRAVITY", constants.release_gravity),
   ]
+  if physics.top_fall_speed is some(top) { lengths.push(("TOP_FALL_SPEED", top)) }
 
   var lines: List<Text> = [declare(language, "DT", "1.0 / {physics.frame_rate}.0")]
   for (name, value) in lengths {
@@ -61,9 +62,9 @@ fn declare(language: Language, name: Str, value: Str) -> Text {
   }
 }
 
-fn step_function(design: Design, order: Order, target: Target) -> List<Text> {
+fn step_function(design: Design, physics: Physics, target: Target) -> List<Text> {
   language = target.language
-  statements = choose_gravity(target) + moves(order, target.is_y_down)
+  statements = choose_gravity(target) + moves(physics, target)
   var body = statements.map(statement => "{statement}{language.line_end}")
   body.push("{language.comment} Resolve collisions here, and set hero.vy to 0 on the ground.")
 
@@ -96,30 +97,55 @@ table signature(language: Language) -> Str {
   :csharp     => `void Step(Hero hero, bool jumps, bool held) {`
 }
 
+// What comes before the name of a new local variable.
+table local(language: Language) -> Str {
+  :javascript => "let "
+  :python     => ""
+  :gdscript   => "var "
+  :csharp     => "double "
+}
+
 fn choose_gravity(target: Target) -> List<Text> {
   launch = if target.is_y_down { "hero.vy = -LAUNCH_SPEED" } else { "hero.vy = LAUNCH_SPEED" }
   is_rising = if target.is_y_down { "hero.vy < -STILL_SPEED" } else { "hero.vy > STILL_SPEED" }
   match target.language {
     :javascript | :csharp => [
       "if (jumps) {launch}",
-      "{if target.language == :csharp { "double" } else { "let" }} gravity = FALL_GRAVITY",
+      "{local(target.language)}gravity = FALL_GRAVITY",
       "if ({is_rising}) gravity = held ? RISE_GRAVITY : RELEASE_GRAVITY",
     ]
     :python | :gdscript => [
       "if jumps: {launch}",
-      "{if target.language == :gdscript { "var " } else { "" }}gravity = FALL_GRAVITY",
+      "{local(target.language)}gravity = FALL_GRAVITY",
       "if {is_rising}: gravity = RISE_GRAVITY if held else RELEASE_GRAVITY",
     ]
   }
 }
 
-fn moves(order: Order, is_y_down: Bool) -> List<Text> {
-  down = if is_y_down { "+" } else { "-" }
+fn moves(physics: Physics, target: Target) -> List<Text> {
+  down = if target.is_y_down { "+" } else { "-" }
   (run, pull, move) =
     ("hero.x += RUN_SPEED * DT", "hero.vy {down}= gravity * DT", "hero.y += hero.vy * DT")
-  match order {
-    :velocity_first => [run, pull, move]
-    :position_first => [run, move, pull]
-    :averaged => [run, "hero.y += (hero.vy {down} gravity * DT / 2) * DT", pull]
+  match (physics.order, physics.top_fall_speed) {
+    (:velocity_first, none) => [run, pull, move]
+    (:position_first, none) => [run, move, pull]
+    (:averaged, none) => [run, "hero.y += (hero.vy {down} gravity * DT / 2) * DT", pull]
+    (:velocity_first, some(_)) => [run, pull, cap_fall(target), move]
+    (:position_first, some(_)) => [run, move, pull, cap_fall(target)]
+    (:averaged, some(_)) => [
+      run,
+      "{local(target.language)}before = hero.vy",
+      pull,
+      cap_fall(target),
+      "hero.y += (before + hero.vy) / 2 * DT",
+    ]
+  }
+}
+
+fn cap_fall(target: Target) -> Text {
+  (beyond, top) = if target.is_y_down { (">", "TOP_FALL_SPEED") } else { ("<", "-TOP_FALL_SPEED") }
+  match target.language {
+    :javascript | :csharp => "if (hero.vy {beyond} {top}) hero.vy = {top}"
+    :python | :gdscript => "if hero.vy {beyond} {top}: hero.vy = {top}"
   }
 }

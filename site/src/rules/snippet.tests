@@ -7,6 +7,10 @@ fn code(design: Design, language: Language, is_y_down: Bool) -> Text {
   write(design, tuning.textbook(design), Target { language, is_y_down })
 }
 
+fn constants_in(sample: Sample) -> Int {
+  if sample.has_top_fall_speed { 8 } else { 7 }
+}
+
 fn is_about_floats(line: Str) -> Bool { line.contains("vertical speed in a 64-bit float") }
 
 fn without_float_comment(text: Str) -> Text {
@@ -29,7 +33,7 @@ test "the GDScript differs from the Python only in that comment, its keywords an
   is_y_down: Bool,
 ) {
   gdscript = without_float_comment(code(sample.design(), :gdscript, is_y_down))
-  expect gdscript.lines().count(line => line.starts_with("const ")) == 7
+  expect gdscript.lines().count(line => line.starts_with("const ")) == constants_in(sample)
   expect gdscript.contains("\nfunc step(") and gdscript.contains("\n\tvar gravity = ")
   expect gdscript
       .replace("\nconst ", "\n")
@@ -44,11 +48,12 @@ test "the C# differs from the JavaScript only in that comment, its types and its
   is_y_down: Bool,
 ) {
   csharp = without_float_comment(code(sample.design(), :csharp, is_y_down))
-  expect csharp.lines().count(line => line.starts_with("const double ")) == 7
+  expect csharp.lines().count(line => line.starts_with("const double ")) == constants_in(sample)
   expect csharp.contains("\nvoid Step(") and csharp.contains("\n    double gravity = ")
   expect csharp
       .replace("const double ", "const ")
       .replace("double gravity", "let gravity")
+      .replace("double before", "let before")
       .replace("void Step(Hero hero, bool jumps, bool held)", "function step(hero, jumps, held)")
       .replace("\n    ", "\n  ")
     == code(sample.design(), :javascript, is_y_down)

@@ -62,3 +62,14 @@ test "the GDScript and the C# say to keep the vertical speed in a 64-bit float" 
     }
   }
 }
+
+test "the code has the top fall speed in pixels in every language, but only while it's on" {
+  tab = open_small_design()
+  tab.click(each("JavaScript", "Python", "GDScript", "C#"))
+  expect not copy_code(tab).contains("TOP_FALL_SPEED")
+  enter(tab, "Top fall speed", "12")
+  expect copy_code(tab).contains("TOP_FALL_SPEED = 192.000")
+  expect copy_code(tab).contains(" hero.vy = TOP_FALL_SPEED")
+  tab.click("y points down")
+  expect copy_code(tab).contains(" hero.vy = -TOP_FALL_SPEED")
+}

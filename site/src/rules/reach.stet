@@ -16,6 +16,9 @@ pub table Column | label: Str {
 // An unbroken stretch of gaps, in hundredths of a tile.
 pub data Span { narrowest: Int, widest: Int }
 
+// The page tries no wider gap, though the hero may clear one.
+pub fn Span.is_at_page_limit(self) -> Bool { @widest == Setting.gap.high }
+
 // A row has a cell for each column, which is none if no gap will do.
 pub data Row { ledge: Int, cells: List<Span?> }
 
@@ -128,7 +131,7 @@ fn cell(design: Design, physics: Physics, ledge: Int, column: Column) -> Span? {
 pub fn cell_text(cell: Span?) -> Text {
   span = cell else return "–"
   widest = wording.setting_value(:gap, span.widest)
-  mark = if span.widest == Setting.gap.high { " (page's limit)" } else { "" }
+  mark = if span.is_at_page_limit() { "+" } else { "" }
   if span.narrowest == Setting.gap.low { return "{widest}{mark}" }
   if span.narrowest == span.widest { return "exactly {widest}{mark}" }
   "{wording.setting_value(:gap, span.narrowest)} to {widest}{mark}"

@@ -29,7 +29,7 @@ test "the wanted window, coyote time and full footing each change the reach" {
 test "a short run-up makes narrow gaps fail, and a fast hero gets to the page's limit" {
   expect row_text("corrected~run_up~1", 200) == "–, –, 1 to 4.7, 5.2"
   expect row_text("corrected~run_up~1", 300) == "–, –, –, 2.2 to 4"
-  expect row_text("corrected~run_speed~20", -600) == "9.9, 12.9, 19.6, 20 (page's limit)"
+  expect row_text("corrected~run_speed~20", -600) == "9.9, 12.9, 19.6, 20+"
 }
 
 test "a top fall speed brings low ledges within reach" {
@@ -43,8 +43,8 @@ test "a stretch is only spelled out if a narrower gap fails" {
   for (narrowest, widest, text) in [
     (390, 390, "exactly 3.9"),
     (50, 50, "0.5"),
-    (60, 2000, "0.6 to 20 (page's limit)"),
-    (2000, 2000, "exactly 20 (page's limit)"),
+    (60, 2000, "0.6 to 20+"),
+    (2000, 2000, "exactly 20+"),
   ] {
     expect cell_text(Span { narrowest, widest }) == text
   }

@@ -14,6 +14,7 @@
 }
 
 .figures { margin-inline: 0; padding-inline: 0 }
+.page-limit { padding: 0.4rem 0.4rem 0 }
 
 .present {
   padding: 0 0.3rem;

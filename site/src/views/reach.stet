@@ -39,7 +39,7 @@ pub view ReachCard() {
     <p class="muted">
       "The widest gap in tiles, for each ledge height. Tapped and Held leave the wanted window of {wording.frames(workbench.design.wanted_frames())}, and At the limit takes any held jump that lands. The figures are for this run-up. Pick one to try it."
     </p>
-    <div class="sides"><ReachTable/><ReachMap/></div>
+    <div class="sides"><div><ReachTable/><PageLimit/></div><ReachMap/></div>
   </section>
 }
 
@@ -64,6 +64,14 @@ view ReachTable() {
       }
     }
   </data_table.Table>
+}
+
+view PageLimit() {
+  if survey.rows.any(row => row.cells.any(cell => cell is some(span) and span.is_at_page_limit())) {
+    <p class="muted page-limit">
+      "20+ means at least 20 tiles, which is the widest gap that this page tries."
+    </p>
+  }
 }
 
 view Height(ledge: Int) {

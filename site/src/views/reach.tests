@@ -52,7 +52,21 @@ test "the table follows the constants and the other settings" {
   expect rows(open_settled("corrected~footing"))[5] == "-2, 1.9, 3.1, 5.6, 6.2"
   expect rows(open_settled("corrected~run_up~1"))[..2]
     == ["3, –, –, –, 2.2 to 4", "2, –, –, 1 to 4.7, 5.2"]
-  expect rows(open_settled("corrected~run_speed~20"))[9] == "-6, 9.9, 12.9, 19.6, 20 (page's limit)"
+  expect rows(open_settled("corrected~run_speed~20"))[9] == "-6, 9.9, 12.9, 19.6, 20+"
+}
+
+test "the page's limit reads 20+, in the copy too, and is explained once while it's there" {
+  tab = open_settled("corrected~run_speed~20")
+  tab.click("Copy table")
+  expect (tab.copied() else "").ends_with("\n-6\t9.9\t12.9\t19.6\t20+\n")
+  tab.click("At the limit, ledge height -6: 20+")
+  expect ledge_and_gap(tab) == ("-6", "20") and rows(tab).count(it => it.ends_with("20+")) > 1
+  expect text_of(tab, ".page-limit")
+    == "20+ means at least 20 tiles, which is the widest gap that this page tries."
+  enter(tab, "Run speed", "7")
+  expect not text_of(tab, ".reach").contains("20+")
+  wait(1s)
+  expect not text_of(tab, ".reach").contains("20+")
 }
 
 test "old figures go as soon as anything that they depend on changes" {

@@ -2,10 +2,10 @@
 
 .cleared { --outcome: var(--good) }
 .toehold { --outcome: #d9e36a }
-.too_early { --outcome: #46446a }
+.too_early { --outcome: #4b4f58 }
 .clipped_corner { --outcome: #e59bff }
 .hit_side { --outcome: #c9485d }
-.fell { --outcome: #70507f }
+.fell { --outcome: #4d9bff }
 
 .strip, .key {
   display: grid;

@@ -7,6 +7,7 @@ dl {
 }
 
 dt, dd { margin: 0; color: var(--muted-foreground); font-size: 0.8rem }
+dt { white-space: nowrap }
 dd b { color: var(--foreground); font: 600 1.3rem var(--mono) }
 
 .accuracy {

@@ -10,7 +10,14 @@ p { margin: 0; font-size: 0.87rem }
 small { color: var(--good); font-size: 0.78rem }
 
 /* This is as large while it waits as when it has buttons, so that what's below it holds still. */
-.offers { display: flex; flex: 1 1 37rem; align-items: center; gap: 0.4rem; min-height: 2rem }
+.offers {
+  display: flex;
+  flex: 1 1 44rem;
+  align-items: center;
+  gap: 0.4rem;
+  min-width: 0;
+  min-height: 2rem;
+}
 
 @media (width < 75rem) {
   .offers { min-height: 2.9rem }

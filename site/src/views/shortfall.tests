@@ -82,7 +82,7 @@ test "old offers go at once, and so does the news that there are none" {
 
 test "the offers fit a phone, and nothing below them moves as they arrive" {
   tab = open_corrected("gap~5.4")
-  tab.resize(each(360, 800, 1280), 900)
+  tab.resize(each(360, 800, 1280, 1366, 1920), 900)
   wait(1s)
   enter(tab, "Gap width", "5.5")
   waiting = tab.bounding_box(css(".shortfall")).height

@@ -1,6 +1,8 @@
 // The card with the widest gaps for each ledge height.
+import browser
 import fields
 import icons { Icon }
+import page
 import extra/data_table
 import widgets/toasts
 import ../rules/reach { Column }
@@ -28,8 +30,36 @@ action copy_table() {
   }
 }
 
+// Pixels of room above the card, in place of what a pick removed from a page that couldn't scroll
+// up any further.
+var slack = 0.0
+
+task drop_slack {
+  restart on workbench.design
+
+  @slack = 0.0
+}
+
+// A pick changes the words above the table, and may remove the row of a ledge that was between two
+// whole heights. So the page scrolls by as much as the cell moved, before that's painted.
+action pick(ledge: Int, column: Column) {
+  overlap if running
+
+  cell = page.id_selector(cell_id(ledge, column))
+  before = page.rect(cell) else return
+  survey.pick(ledge, column)
+  @slack = 0.0
+  await next_draw()
+  after = page.rect(cell) else return
+  scroll = window.scroll_y + after.y - before.y
+  window.scroll_to(top: scroll, behavior: :instant)
+  @slack = max(0.0, -scroll)
+}
+
+fn cell_id(ledge: Int, column: Column) -> HtmlName { "reach-{column.name}-{ledge}" }
+
 pub view ReachCard() {
-  <section class="card reach">
+  <section class="card reach" style.margin-top="{@slack}px">
     <header>
       <h2>"How far the hero can reach"</h2>
       <button class="small" disabled={not survey.is_complete} on.click={copy_table()}>
@@ -92,9 +122,10 @@ view Figure(ledge: Int, column: Column) {
         <span class="blank">{text}</span>
       } else {
         <button
+          id={cell_id(ledge, column)}
           class="plain figure {column.name}"
           aria-label="{column.label}, ledge height {wording.setting_value(:ledge, ledge)}: {text}"
-          on.click={survey.pick(ledge, column)}
+          on.click={pick(ledge, column)}
         >
           {text}
         </button>

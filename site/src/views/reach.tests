@@ -116,6 +116,45 @@ test "a cell can be picked by keyboard, and No jump keeps the jump that's shown"
   }
 }
 
+// A page scrolls by whole pixels, so the cell may be a fraction of one from where it was.
+fn expect_pick_holds_still(tab: BrowserTab, cell: Str) {
+  tab.hover(cell)
+  before = tab.bounding_box(cell)
+  tab.pointer_down()
+  tab.pointer_up()
+  for pause in [0s, 1s] {
+    wait(pause)
+    after = tab.bounding_box(cell)
+    expect after.x == before.x and (after.y - before.y).abs() < 1.0
+  }
+}
+
+test "a picked cell stays where it was as the offers come and go, however far the page is scrolled" {
+  set_time_limit(240s)
+  tab = open_settled("corrected")
+  tab.resize(each(1366, 360), 768)
+  wait(1s)
+  limit = "At the limit, ledge height 0: 6.1"
+  tab.scroll_by(css("h1"), 0.0, tab.bounding_box(limit).y - each(250.0, 450.0, 720.0))
+  wait(1s)
+  expect_pick_holds_still(tab, limit)
+  expect ledge_and_gap(tab) == ("0", "6.1") and tab.count(css(".offers button")) > 0
+  expect_pick_holds_still(tab, "Held, ledge height 0: 5.6")
+  expect ledge_and_gap(tab) == ("0", "5.6") and tab.count(css(".shortfall")) == 0
+}
+
+test "a picked cell stays where it was when a row above it goes, even at the top of a tall window" {
+  set_time_limit(120s)
+  tab = open_settled("corrected~ledge~2.5~gap~6")
+  tab.resize(1366, each(768, 1600))
+  wait(1s)
+  expect rows(tab).size == 11 and tab.count(css(".shortfall")) == 1
+  expect_pick_holds_still(tab, "Held, ledge height 0: 5.6")
+  expect rows(tab).size == 10 and tab.count(css(".shortfall")) == 0
+  expect_pick_holds_still(tab, "At the limit, ledge height 0: 6.1")
+  expect_pick_holds_still(tab, "No jump, ledge height 0: 0.8")
+}
+
 test "the table is copied as tab-separated text with its headings, but only when it's whole" {
   tab = open_settled("corrected")
   enter(tab, "Ledge height", "2.5")

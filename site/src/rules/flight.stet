@@ -26,6 +26,8 @@ pub spec fn climb(physics: Physics, speed: Int, pull: Int) -> Int {
 
 // The hero's speed and height, so many frames after the takeoff.
 pub spec fn speed(physics: Physics, press: Press, frame: Int) -> Int {
+  claim result % 2 == 0 and not physics.is_too_fast(result)
+
   if frame <= 0 {
     return 2 * physics.frame_rate * physics.constants.launch_speed
   }
@@ -88,6 +90,11 @@ pub spec fn is_down_by(physics: Physics, frame: Int, depth: Int) -> Bool {
     or any earlier in 1..frame { height(physics, :held, earlier) <= 0 }
 }
 
+// Whether any top fall speed is too fast to hold back the step that ends a held jump's rise.
+pub spec fn rises_freely(physics: Physics) -> Bool {
+  not physics.is_too_fast(-2 * physics.constants.rise_gravity)
+}
+
 // A slower launch or more gravity on the way up never gives a higher jump. The falling gravity has
 // no say in that, and in a held jump nor has the gravity for letting go.
 pub proof fn peaks_no_higher(low: Physics, high: Physics, press: Press) {
@@ -95,6 +102,7 @@ pub proof fn peaks_no_higher(low: Physics, high: Physics, press: Press) {
   require low.constants.launch_speed <= high.constants.launch_speed
   require low.constants.rise_gravity >= high.constants.rise_gravity
   require press == :held or low.constants.release_gravity >= high.constants.release_gravity
+  require low.top_fall_speed == high.top_fall_speed or (press == :held and rises_freely(low))
   claim peak(low, press) <= peak(high, press)
 
   rises_no_further(low, high, press, 0, speed(low, press, 0), speed(high, press, 0))
@@ -108,9 +116,10 @@ proof fn rises_no_further(
   slower: Int,
   faster: Int,
 ) {
-  require low.order == high.order, slower <= faster
+  require low.order == high.order, low.frame_rate == high.frame_rate, slower <= faster
   require low.constants.rise_gravity >= high.constants.rise_gravity
   require press == :held or low.constants.release_gravity >= high.constants.release_gravity
+  require low.top_fall_speed == high.top_fall_speed or (press == :held and rises_freely(low))
   claim rise_left(low, press, frame, slower) <= rise_left(high, press, frame, faster)
   decreases max(0, slower)
 
@@ -126,9 +135,18 @@ proof fn rises_no_further(
   }
 }
 
-// More gravity on the way down never keeps a held jump up for longer.
+// Whether one hero may fall as fast as another, and has as much gravity, or all that it can use.
+spec fn is_heavier(heavy: Physics, light: Physics) -> Bool {
+  pull = heavy.constants.fall_gravity
+  top = heavy.top_fall_speed else return pull >= light.constants.fall_gravity
+  light.top_fall_speed is some(slower)
+    and slower <= top
+    and pull >= min(light.constants.fall_gravity, top * heavy.frame_rate)
+}
+
+// A heavier fall never keeps a held jump up for longer.
 pub proof fn falls_no_slower(heavy: Physics, light: Physics, frame: Int, depth: Int) {
-  require rises_alike(heavy, light), heavy.constants.fall_gravity >= light.constants.fall_gravity
+  require rises_alike(heavy, light), is_heavier(heavy, light)
   claim if is_down_by(light, frame, depth) { is_down_by(heavy, frame, depth) }
 
   is_no_higher_on(heavy, light, frame)
@@ -146,8 +164,8 @@ pub spec fn rises_alike(one: Physics, other: Physics) -> Bool {
     and one.constants.rise_gravity == other.constants.rise_gravity
 }
 
-proof fn is_no_higher_on(heavy: Physics, light: Physics, frame: Int) {
-  require rises_alike(heavy, light), heavy.constants.fall_gravity >= light.constants.fall_gravity
+pub proof fn is_no_higher_on(heavy: Physics, light: Physics, frame: Int) {
+  require rises_alike(heavy, light), is_heavier(heavy, light)
   claim height(heavy, :held, frame) <= height(light, :held, frame)
   claim speed(heavy, :held, frame) <= speed(light, :held, frame)
   claim if speed(light, :held, frame) > 0 {

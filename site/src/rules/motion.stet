@@ -86,9 +86,11 @@ pub fn Physics.step(self, body: Body, is_held: Bool) -> Body {
     result.speed == pulled
   }
 
-  // In tiles and seconds, gravity's part is a loss of g·dt with nothing rounded.
-  claim (body.speed - pulled) * @frame_rate * @frame_rate * 1000
-    == @gravity(body, is_held) * @tile()
+  // In tiles and seconds, any other step is a loss of g·dt with nothing rounded.
+  claim if not @is_too_fast(pulled) {
+    (body.speed - result.speed) * @frame_rate * @frame_rate * 1000
+      == @gravity(body, is_held) * @tile()
+  }
 
   // The orders agree on the new speed, and differ only in which speed moves the hero.
   claim match @order {

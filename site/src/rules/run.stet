@@ -1,6 +1,7 @@
 // One run at the gap. The takeoff window, the replay and the playable game all step this same code.
 import ./course { Course, Distance, Outcome, Spot }
 import ./design { Design }
+import ./flight
 import ./motion { Body, Physics }
 
 // The pit's floor is this many hundredths of a tile below the lower ledge.
@@ -136,7 +137,13 @@ pub fn Level.advance(self, run: Run, is_down: Bool) -> Run {
 
   // Nothing but the one jump lifts the hero, so coyote time and a second press give it no height.
   claim if result.takeoff == run.takeoff and run.body.speed <= 0 {
-    result.body.height <= run.body.height and result.body.speed <= run.body.speed
+    result.body.height <= run.body.height
+      and result.body.speed <= flight.capped(@physics, run.body.speed)
+  }
+
+  // A hero that's within its top fall speed stays so, and drops no further than that in the step.
+  claim if not @physics.is_too_fast(run.body.speed) {
+    not @physics.is_too_fast(min(result.body.speed, result.body.height - run.body.height))
   }
 
   if run.outcome is not none { return run }

@@ -61,6 +61,12 @@ pub fn trace_attempt(level: Level, attempt: Attempt) -> List<Run> {
     }
   }
 
+  // It never falls faster than its top fall speed, going by its speed or by its positions.
+  claim every run in result { not level.physics.is_too_fast(run.body.speed) }
+  claim every frame in 1..result.size {
+    not level.physics.is_too_fast(result[frame].body.height - result[frame - 1].body.height)
+  }
+
   // However it got there, a hero that clears the gap ends with its feet on the far ledge, and came
   // from above it.
   claim if result.last() is some(last) and last.outcome == :cleared {

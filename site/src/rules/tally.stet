@@ -87,6 +87,7 @@ fn drop(level: Level, at: Milestones, frame: Int) -> Int {
     free = last_speed / (2 * gravity)
   }
 
+  proof crossing.sums_the_fall(physics, frames, free)
   sum_of_speeds = gravity * free * (free + 1) + (frames - free) * last_speed
   match physics.order {
     :velocity_first => -sum_of_speeds

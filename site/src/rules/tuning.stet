@@ -5,6 +5,7 @@ import ./ideal { Ideal, hardest_release }
 import ./motion { Constant, Constants, Physics, Press }
 
 part proofs/landing
+part proofs/top_speed
 part proofs/tuning
 
 // The correction passes each goal by this many thousandths of a tile. A jump that met its goal
@@ -48,9 +49,12 @@ pub fn corrected(design: Design) -> Physics {
     has_hardest_release(result, design.tap(), design.height * design.tap_height / 10)
   }
 
+  claim (result.top_fall_speed is none) == (design.top_fall_speed == off)
+  claim has_slowest_top(result, design.top_fall_speed * 10, design.air_frames())
+
   var physics = textbook(design)
   physics.constants.launch_speed = launch_speed_for(with_top(physics, none), design.height * 10)
-  spec launched = physics
+  spec launched = with_top(physics, none)
   if physics.top_fall_speed is some(asked) {
     physics.top_fall_speed = top_fall_speed_for(physics, asked, design)
   }
@@ -65,8 +69,21 @@ pub fn corrected(design: Design) -> Physics {
     proof release_is_hardest(physics, design.tap(), design.height * design.tap_height / 10)
   }
 
+  proof launch_is_gentlest(
+    launched,
+    with_top(physics, none),
+    design.height * 10,
+    2 * start.launch_speed,
+  )
+  proof meets_its_height(design, start, with_top(physics, none))
+  proof top_is_slowest(design, start, launched, physics)
   proof launch_is_gentlest(launched, physics, design.height * 10, 2 * start.launch_speed)
-  proof fall_is_gentlest(timed, physics, design.air_frames(), 16 * start.fall_gravity)
+  proof fall_is_gentlest(
+    timed,
+    physics,
+    design.air_frames(),
+    hardest_fall(physics, start.fall_gravity),
+  )
   proof meets_its_height(design, start, physics)
   proof meets_its_tap(design, physics)
   proof lands_on_time(design, start, physics)
@@ -118,6 +135,18 @@ spec fn has_gentlest_fall(physics: Physics, air_frames: Int, hardest: Int) -> Bo
     and every gentler: Constant {
       gentler >= gravity or not is_in_time(with_fall(physics, gentler), air_frames)
     }
+}
+
+// Any top fall speed is the one that was asked for, unless no gravity is down in time with that,
+// nor with any between the two.
+spec fn has_slowest_top(physics: Physics, asked: Int, air_frames: Int) -> Bool {
+  top = physics.top_fall_speed else return true
+  asked <= top and every slower: Constant {
+    every gravity: Constant {
+      not (asked <= slower < top
+        and is_in_time(with_fall(with_top(physics, slower), gravity), air_frames))
+    }
+  }
 }
 
 // Letting go multiplies gravity by 1 to 10, and no harder release in that range passes the height.
@@ -180,6 +209,9 @@ fn launch_speed_for(physics: Physics, height: Int) -> Constant {
 
 // The lowest top fall speed, from the one that was asked for, at which a fall can be in time.
 fn top_fall_speed_for(physics: Physics, asked: Constant, design: Design) -> Constant {
+  proved require asked == design.top_fall_speed * 10
+  claim is_top_found(physics, result, asked, design)
+
   // Four times the jump's height in each frame is enough for any order.
   fastest = asked + 4 * design.height * 10 * design.frame_rate
   lowest(asked, fastest, top => gets_down_in(plunging(physics, top), design.air_frames()))
@@ -199,6 +231,9 @@ fn fall_gravity_for(physics: Physics, air_frames: Int) -> Constant {
 }
 
 fn gets_down_in(physics: Physics, air_frames: Int) -> Bool {
+  proved require air_frames >= 1
+  claim result == is_in_time(physics, air_frames)
+
   height = physics.arc(:held).heights.get(air_frames) else return true
   height <= -physics.ticks(margin)
 }

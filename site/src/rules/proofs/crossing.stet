@@ -36,7 +36,7 @@ spec fn is_approaching(level: Level, run: Run) -> Bool {
     and run.front == run.frame * level.stride
     and run.frames_off_ledge == max(0, run.frame - crossing.off(level) + 1)
     and run.body.height == crossing.drop(level, run.frame)
-    and run.body.speed == -2 * falling * level.physics.constants.fall_gravity
+    and run.body.speed == crossing.fall_speed(level.physics, falling)
     and (run.outcome is none) == crossing.is_going(level, run.frame)
     and (run.outcome is none or (run.outcome == :cleared) == crossing.runs_across(level))
 }

@@ -17,6 +17,8 @@ pub spec fn curve_speed(physics: Physics) -> Int {
 }
 
 pub proof fn peaks_near_curve(physics: Physics) {
+  require rises_freely(physics)
+
   spec (launch, pull) = (curve_speed(physics), physics.constants.rise_gravity)
   claim launch * launch - pull * pull <= 4 * pull * peak(physics, :held) <= launch * launch
 
@@ -24,7 +26,7 @@ pub proof fn peaks_near_curve(physics: Physics) {
 }
 
 proof fn rises_near_curve(physics: Physics, frame: Int, upward: Int) {
-  require upward > 0
+  require upward > 0, rises_freely(physics)
 
   spec pull = physics.constants.rise_gravity
   spec launch = upward - lag(physics.order) * pull
@@ -52,6 +54,7 @@ pub proof fn rises_little_further(
   frames: Int,
 ) {
   require slow.order == fast.order, slow.constants.rise_gravity == fast.constants.rise_gravity
+  require rises_freely(fast)
   require extra >= 0, frames >= 0, upward + extra <= 2 * fast.constants.rise_gravity * frames
   claim rise_left(fast, :held, frame, upward + extra)
     <= rise_left(slow, :held, frame, upward) + extra * frames
@@ -115,7 +118,7 @@ pub spec fn rise_frames(physics: Physics) -> Int {
 
 // Each frame is on the parabola, less what the extra gravity has done since the rise ended.
 pub proof fn follows_curve(physics: Physics, frame: Int) {
-  require frame >= 0
+  require frame >= 0, physics.top_fall_speed is none
 
   spec pull = physics.constants.rise_gravity
   spec extra = physics.constants.fall_gravity - pull
@@ -130,6 +133,79 @@ pub proof fn follows_curve(physics: Physics, frame: Int) {
     follows_curve(physics, frame - 1)
     prove (speed(physics, :held, frame - 1) > 0) == (frame <= rise_frames(physics))
   }
+}
+
+// The rise takes as many frames with a top fall speed as without.
+pub proof fn rises_until(physics: Physics, frame: Int) {
+  require frame >= 0
+  claim if frame < rise_frames(physics) {
+    0 < speed(physics, :held, frame)
+      and speed(physics, :held, frame)
+        == speed(physics, :held, 0) - 2 * physics.constants.rise_gravity * frame
+  } else {
+    speed(physics, :held, frame) <= 0
+  }
+
+  if frame > 0 { rises_until(physics, frame - 1) }
+}
+
+// And it ends no lower.
+pub proof fn rises_no_lower(free: Physics, physics: Physics, frame: Int) {
+  require rises_alike(free, physics), free.top_fall_speed is none, frame <= rise_frames(free)
+  claim height(free, :held, frame) <= height(physics, :held, frame)
+
+  if frame > 0 {
+    rises_no_lower(free, physics, frame - 1)
+    rises_until(free, frame - 1)
+    rises_until(physics, frame - 1)
+    prove rise_frames(free) == rise_frames(physics)
+  }
+}
+
+// A thousandth less falling gravity gains no more height than it would with no top fall speed.
+pub proof fn falls_little_less(heavy: Physics, light: Physics, frame: Int) {
+  require rises_alike(heavy, light), heavy.top_fall_speed == light.top_fall_speed, frame >= 0
+  require heavy.constants.fall_gravity == light.constants.fall_gravity + 1
+
+  spec falling = max(0, frame - rise_frames(heavy))
+  claim speed(light, :held, frame) <= speed(heavy, :held, frame) + 2 * falling
+  claim height(light, :held, frame)
+    <= height(heavy, :held, frame) + falling * (falling + lag(heavy.order))
+
+  if frame > 0 {
+    falls_little_less(heavy, light, frame - 1)
+    rises_until(heavy, frame - 1)
+    rises_until(light, frame - 1)
+    prove rise_frames(heavy) == rise_frames(light)
+  }
+}
+
+// No step of a held jump loses more height than the latest one.
+pub proof fn latest_step_is_longest(physics: Physics, from: Int, frame: Int) {
+  require 0 <= from < frame
+  claim height(physics, :held, from) - height(physics, :held, frame)
+    <= (frame - from) * (height(physics, :held, frame - 1) - height(physics, :held, frame))
+
+  if from < frame - 1 {
+    latest_step_is_longest(physics, from, frame - 1)
+    takes_a_step(physics, frame - 2)
+    takes_a_step(physics, frame - 1)
+    middle = height(physics, :held, frame - 1)
+    mul_monotonic(
+      height(physics, :held, frame - 2) - middle,
+      middle - height(physics, :held, frame),
+      frame - 1 - from,
+    )
+  }
+}
+
+// Nor does any lose more than the top fall speed allows.
+pub proof fn falls_at_most(physics: Physics, top: Int, from: Int, frame: Int) {
+  require physics.top_fall_speed is some(it) and it == top, 0 <= from <= frame
+  claim height(physics, :held, from) - height(physics, :held, frame)
+    <= (frame - from) * 2 * physics.frame_rate * top
+
+  if from < frame { falls_at_most(physics, top, from, frame - 1) }
 }
 
 pub proof fn stays_under_peak(physics: Physics, frame: Int) {

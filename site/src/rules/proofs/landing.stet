@@ -5,29 +5,37 @@ part of tuning
 // forward by a whole frame.
 
 proof fn lands_on_time(design: Design, start: Constants, tuned: Physics) {
-  require is_launched(design, start, tuned)
-  require has_gentlest_fall(tuned, design.air_frames(), 16 * start.fall_gravity)
-  claim flight.lands_on(tuned, :held, design.air_frames())
+  spec (frames, free) = (design.air_frames(), with_top(tuned, none))
 
-  (frames, gravity) = (design.air_frames(), tuned.constants.fall_gravity)
+  require is_launched(design, start, free), can_plunge_in_time(tuned, frames)
+  require has_gentlest_fall(tuned, frames, hardest_fall(tuned, start.fall_gravity))
+
+  claim flight.lands_on(tuned, :held, frames)
+
+  gravity = tuned.constants.fall_gravity
   prove margin_ticks(tuned) == 2 * tuned.frame_rate * tuned.frame_rate
-  rise_is_short_enough(design, start, tuned)
-  rise_is_long_enough(design, start, tuned)
-  if gravity == 16 * start.fall_gravity { hardest_fall_is_in_time(design, start, tuned) }
+  rise_is_short_enough(design, start, free)
+  rise_is_long_enough(design, start, free)
+  if gravity == 16 * start.fall_gravity { hardest_fall_is_in_time(design, start, free) }
+  prove is_in_time(tuned, frames)
 
   if gravity <= start.rise_gravity {
-    gentle_fall_is_not_early(tuned, frames)
+    gentle_fall_is_not_early(free, frames)
+    flight.is_no_higher_on(free, tuned, frames - 1)
   } else {
+    prove flight.rise_frames(tuned) == flight.rise_frames(free)
+    flight.rises_no_lower(free, tuned, flight.rise_frames(free))
     gentlest_fall_is_not_early(tuned, frames)
   }
 
   flight.was_in_the_air(tuned, frames - 1)
 }
 
-// What's known once the launch speed has been tuned.
+// What's known once the launch speed has been tuned, which is done with no top fall speed.
 spec fn is_launched(design: Design, start: Constants, tuned: Physics) -> Bool {
   ideal.suits(start, design)
     and tuned.constants.rise_gravity == start.rise_gravity
+    and tuned.top_fall_speed is none
     and tuned.frame_rate == design.frame_rate
     and passes(tuned, :held, design.height * 10)
     and is_on_height(tuned, design)
@@ -82,6 +90,9 @@ proof fn rise_is_long_enough(design: Design, start: Constants, tuned: Physics) {
   claim flight.curve_speed(tuned) > start.rise_gravity * (frames - 1)
   claim frames - flight.rise_frames(tuned) <= rate
   claim flight.height(tuned, :held, flight.rise_frames(tuned)) >= 750 * rate * rate
+  claim 9 * start.rise_gravity <= flight.peak(tuned, :held)
+  claim flight.height(tuned, :held, flight.rise_frames(tuned))
+    >= 2 * start.rise_gravity * (frames - flight.rise_frames(tuned))
 
   (rise, launch, peak) = (start.rise_gravity, flight.curve_speed(tuned), flight.peak(tuned, :held))
   length = design.duration * rate
@@ -96,6 +107,15 @@ proof fn rise_is_long_enough(design: Design, start: Constants, tuned: Physics) {
   prove rise * (2 * frames - 1) <= 2 * launch
   prove 2 * flight.rise_frames(tuned) >= frames - 1
   ends_rise_near_peak(tuned)
+  bounds_the_gravity(rise, peak, length, frames, frames - flight.rise_frames(tuned))
+}
+
+proof fn bounds_the_gravity(rise: Int, peak: Int, length: Int, frames: Int, falling: Int) {
+  require rise >= 1, rise * length * length <= 40_000 * peak
+  require 600 <= length, 100 * frames - 50 <= length, 2 * falling <= frames + 1
+  claim rise * (9 + 8 * falling) <= 4 * peak
+
+  mul_monotonic(10_000 * (9 + 8 * falling), length * length, rise)
 }
 
 proof fn take_roots(small: Int, large: Int) {
@@ -104,6 +124,8 @@ proof fn take_roots(small: Int, large: Int) {
 }
 
 proof fn ends_rise_near_peak(physics: Physics) {
+  require physics.top_fall_speed is none
+
   spec (rise, rising) = (physics.constants.rise_gravity, flight.rise_frames(physics))
   claim 4 * flight.height(physics, :held, rising) >= 4 * flight.peak(physics, :held) - 9 * rise
 
@@ -116,7 +138,7 @@ proof fn ends_rise_near_peak(physics: Physics) {
 
 // The fall, from the frame on which the rise ends.
 proof fn falls_from_rise(physics: Physics, falling: Int) {
-  require falling >= 0
+  require falling >= 0, physics.top_fall_speed is none
 
   spec rising = flight.rise_frames(physics)
   claim flight.speed(physics, :held, rising) <= 0
@@ -144,6 +166,7 @@ proof fn hardest_fall_is_in_time(design: Design, start: Constants, tuned: Physic
 }
 
 proof fn gentle_fall_is_not_early(physics: Physics, frames: Int) {
+  require physics.top_fall_speed is none
   require physics.constants.fall_gravity <= physics.constants.rise_gravity, frames >= 2
   require flight.curve_speed(physics) > physics.constants.rise_gravity * (frames - 1)
   claim flight.height(physics, :held, frames - 1) > 0
@@ -163,21 +186,12 @@ proof fn gentlest_fall_is_not_early(physics: Physics, frames: Int) {
   claim flight.height(physics, :held, frames - 1) > 0
 
   (falling, gentler) = (frames - rising, with_fall(physics, gravity - 1))
-  flight.follows_curve(physics, frames)
-  flight.follows_curve(gentler, frames)
-  prove flight.height(gentler, :held, frames)
-    == flight.height(physics, :held, frames) + drop(physics, falling)
-  falls_from_rise(physics, falling)
-  falls_from_rise(physics, falling - 1)
+  flight.falls_little_less(physics, gentler, frames)
   last_step = flight.height(physics, :held, frames - 1) - flight.height(physics, :held, frames)
-  prove last_step
-    == gravity * (2 * falling - 1 + flight.lag(physics.order))
-      - flight.speed(physics, :held, rising)
 
   // The last step of a fall is its longest, so it's more than the margin and the difference
   // together.
-  prove falling * last_step
-    >= flight.height(physics, :held, rising) - flight.height(physics, :held, frames)
+  flight.latest_step_is_longest(physics, rising, frames)
   if flight.height(physics, :held, frames - 1) <= 0 {
     prove rate * last_step >= 750 * rate * rate
     prove drop(physics, falling) <= rate * (rate + 1)

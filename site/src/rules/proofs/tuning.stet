@@ -12,6 +12,7 @@ spec fn is_launch_found(physics: Physics, height: Int, fastest: Int) -> Bool {
 
 proof fn launch_is_gentlest(found: Physics, tuned: Physics, height: Int, fastest: Int) {
   require is_launch_found(found, height, fastest), flight.rises_alike(found, tuned)
+  require flight.rises_freely(found), flight.rises_freely(tuned)
   claim has_gentlest_launch(tuned, height, fastest)
 
   speed = found.constants.launch_speed
@@ -33,6 +34,7 @@ spec fn is_fall_found(physics: Physics, air_frames: Int, hardest: Int) -> Bool {
 proof fn fall_is_gentlest(found: Physics, tuned: Physics, air_frames: Int, hardest: Int) {
   require is_fall_found(found, air_frames, hardest), flight.rises_alike(found, tuned)
   require found.constants.fall_gravity == tuned.constants.fall_gravity
+  require found.top_fall_speed == tuned.top_fall_speed
   claim has_gentlest_fall(tuned, air_frames, hardest)
 
   gravity = found.constants.fall_gravity
@@ -73,7 +75,7 @@ proof fn release_is_hardest(tuned: Physics, tap: Press, height: Int) {
 // The fastest launch that's tried is fast enough, and a thousandth more speed adds little height.
 proof fn meets_its_height(design: Design, start: Constants, tuned: Physics) {
   require ideal.suits(start, design), tuned.constants.rise_gravity == start.rise_gravity
-  require tuned.frame_rate == design.frame_rate
+  require tuned.frame_rate == design.frame_rate, flight.rises_freely(tuned)
   require has_gentlest_launch(tuned, design.height * 10, 2 * start.launch_speed)
   claim passes(tuned, :held, design.height * 10) and is_on_height(tuned, design)
 
@@ -95,7 +97,7 @@ proof fn meets_its_height(design: Design, start: Constants, tuned: Physics) {
 proof fn is_fast_enough(physics: Physics, height: Int) {
   spec (launch, rise) = (physics.constants.launch_speed, physics.constants.rise_gravity)
 
-  require physics.frame_rate >= 20, height >= 500
+  require physics.frame_rate >= 20, height >= 500, flight.rises_freely(physics)
   require launch * launch >= 4 * rise * height, 5 * launch >= rise
 
   claim passes(physics, :held, height)

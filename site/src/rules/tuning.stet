@@ -69,6 +69,7 @@ pub fn corrected(design: Design) -> Physics {
     proof release_is_hardest(physics, design.tap(), design.height * design.tap_height / 10)
   }
 
+  // The launch is right with no top fall speed, and one that's in time leaves the peak alone.
   proof launch_is_gentlest(
     launched,
     with_top(physics, none),

@@ -156,9 +156,7 @@ pub proof fn rises_no_lower(free: Physics, physics: Physics, frame: Int) {
 
   if frame > 0 {
     rises_no_lower(free, physics, frame - 1)
-    rises_until(free, frame - 1)
     rises_until(physics, frame - 1)
-    prove rise_frames(free) == rise_frames(physics)
   }
 }
 
@@ -174,9 +172,7 @@ pub proof fn falls_little_less(heavy: Physics, light: Physics, frame: Int) {
 
   if frame > 0 {
     falls_little_less(heavy, light, frame - 1)
-    rises_until(heavy, frame - 1)
     rises_until(light, frame - 1)
-    prove rise_frames(heavy) == rise_frames(light)
   }
 }
 
@@ -188,14 +184,7 @@ pub proof fn latest_step_is_longest(physics: Physics, from: Int, frame: Int) {
 
   if from < frame - 1 {
     latest_step_is_longest(physics, from, frame - 1)
-    takes_a_step(physics, frame - 2)
     takes_a_step(physics, frame - 1)
-    middle = height(physics, :held, frame - 1)
-    mul_monotonic(
-      height(physics, :held, frame - 2) - middle,
-      middle - height(physics, :held, frame),
-      frame - 1 - from,
-    )
   }
 }
 

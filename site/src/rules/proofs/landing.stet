@@ -13,7 +13,6 @@ proof fn lands_on_time(design: Design, start: Constants, tuned: Physics) {
   claim flight.lands_on(tuned, :held, frames)
 
   gravity = tuned.constants.fall_gravity
-  prove margin_ticks(tuned) == 2 * tuned.frame_rate * tuned.frame_rate
   rise_is_short_enough(design, start, free)
   rise_is_long_enough(design, start, free)
   if gravity == 16 * start.fall_gravity { hardest_fall_is_in_time(design, start, free) }
@@ -23,7 +22,6 @@ proof fn lands_on_time(design: Design, start: Constants, tuned: Physics) {
     gentle_fall_is_not_early(free, frames)
     flight.is_no_higher_on(free, tuned, frames - 1)
   } else {
-    prove flight.rise_frames(tuned) == flight.rise_frames(free)
     flight.rises_no_lower(free, tuned, flight.rise_frames(free))
     gentlest_fall_is_not_early(tuned, frames)
   }
@@ -114,8 +112,6 @@ proof fn bounds_the_gravity(rise: Int, peak: Int, length: Int, frames: Int, fall
   require rise >= 1, rise * length * length <= 40_000 * peak
   require 600 <= length, 100 * frames - 50 <= length, 2 * falling <= frames + 1
   claim rise * (9 + 8 * falling) <= 4 * peak
-
-  mul_monotonic(10_000 * (9 + 8 * falling), length * length, rise)
 }
 
 proof fn take_roots(small: Int, large: Int) {
@@ -187,13 +183,11 @@ proof fn gentlest_fall_is_not_early(physics: Physics, frames: Int) {
 
   (falling, gentler) = (frames - rising, with_fall(physics, gravity - 1))
   flight.falls_little_less(physics, gentler, frames)
-  last_step = flight.height(physics, :held, frames - 1) - flight.height(physics, :held, frames)
 
   // The last step of a fall is its longest, so it's more than the margin and the difference
   // together.
   flight.latest_step_is_longest(physics, rising, frames)
   if flight.height(physics, :held, frames - 1) <= 0 {
-    prove rate * last_step >= 750 * rate * rate
     prove drop(physics, falling) <= rate * (rate + 1)
   }
 }

@@ -60,13 +60,10 @@ proof fn fastest_top_is_in_time(design: Design, start: Constants, free: Physics,
   rise_is_long_enough(design, start, free)
   mul_monotonic(40 * design.height * rate, top, rate)
   prove flight.peak(free, :held) + 2 * rate * rate <= top * rate
-  prove margin_ticks(capped) == 2 * rate * rate
-  prove flight.rise_frames(capped) == rising
   flight.peaks_no_higher(capped, free, :held)
   flight.stays_under_peak(capped, rising)
   flight.rises_until(capped, rising)
   flight.takes_a_step(capped, rising)
-  flight.takes_a_step(capped, rising + 1)
   down = rising + if free.order == :position_first { 2 } else { 1 }
   prove down <= design.air_frames() and flight.height(capped, :held, down) <= -2 * rate * rate
 }
@@ -81,6 +78,5 @@ proof fn slow_top_is_late(design: Design, start: Constants, free: Physics, top: 
   rise_is_long_enough(design, start, free)
   flight.rises_no_lower(free, capped, rising)
   flight.falls_at_most(capped, top, rising, frames)
-  mul_monotonic(top * design.frame_rate + 1, start.rise_gravity, frames - rising)
   flight.was_in_the_air(capped, frames)
 }

@@ -1,5 +1,5 @@
 import test_tabs { BrowserTab, css, open_tab, role, wait }
-import ./rules/design { Design, Setting }
+import ./rules/design { Design, Setting, off }
 import ./rules/link
 import ./steps { enter, open_small_design, text_of }
 
@@ -165,6 +165,14 @@ test "on a phone nothing sticks out, and the picture stays in view while the fie
   expect tab.bounding_box(css(".picture")).y == 0.0
 }
 
+test "five of the longest constants fit their card at any width" {
+  tab = open_tab("/?jump=height~10~duration~0.3~fall~4~frame_rate~240~top_fall_speed~5~corrected")
+  for width in [360, 640, 1000] {
+    tab.resize(width, 740)
+    expect constants(tab).size == 5 and not tab.overflows_horizontally(css(".constants"))
+  }
+}
+
 test "the page survives random use" {
   set_time_limit(240s)
   tab = open_small_design()
@@ -192,7 +200,8 @@ test "the page draws a design with every setting at its lowest, its highest, or 
   set_time_limit(120s)
   (even_high, odd_high) = (each(false, true), each(false, true))
   var design = Design()
-  for i, setting in Setting.all {
+  design.set(:top_fall_speed, each(off, Setting.top_fall_speed.low, Setting.top_fall_speed.high))
+  for i, setting in Setting.all.filter(it => it != :top_fall_speed) {
     is_high = if i % 2 == 0 { even_high } else { odd_high }
     design.set(setting, if is_high { setting.high } else { setting.low })
   }

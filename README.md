@@ -15,8 +15,9 @@ been tried in Chromium.
 
 **Should the correction raise a Top fall speed that's too low to land on time?** The default jump has a
 third of a second to fall 3 tiles, which no gravity can do at 6 tiles/s. Landing on time is the older
-rule, so the page keeps it, raises the speed as little as it can, and says so. The other choice is to
-keep the speed and land late, as the textbook constants do.
+rule, so the page keeps it, raises the speed as little as it can, and says so. That's the one time when
+it changes more than the falling gravity to land on time. The other choice is to keep the speed and
+land late, as the textbook constants do.
 
 ## Using it
 
@@ -61,7 +62,8 @@ keep the speed and land late, as the textbook constants do.
   asked.
 - **The correction lands on time by changing only the falling gravity,** and owns up to it. With
   corrected constants, the page divides falling by rising gravity, and rounds to two decimals, halves
-  up. If that isn't the Faster fall setting, it gives both figures.
+  up. If that isn't the Faster fall setting, it gives both figures. The one exception is a Top fall
+  speed that's too low, as below.
 - **The hero never falls faster than the top fall speed that's printed with the constants.** On each
   step gravity changes the speed, a faster fall is cut back to that one, and the update order then
   moves the hero by the new speed, the old one or their average. That goes for every fall, and for the
@@ -131,6 +133,9 @@ tested, on generated designs and at the limits of the settings. The files are in
 - The correction keeps the rising gravity, and letting go multiplies that by 1 to 10. No slower launch,
   gentler fall or harder release in that range would meet its goal with 0.001 tiles to spare
   (tuning.stet). The release is only tuned for a tap height under 100%.
+- The textbook has just the Top fall speed that was asked for, and neither set has one while it's off.
+  The correction never lowers it. It raises it only past speeds at which no falling gravity gets the
+  corrected jump down in time with 0.001 tiles to spare (tuning.stet).
 - At 100%, gravity once let go equals rising gravity in both sets of constants, and every press has the
   held jump's height on every frame of a jump on level ground (tuning.stet). That the two strips then
   match is only tested.
@@ -141,7 +146,10 @@ tested, on generated designs and at the limits of the settings. The files are in
 
 **A run**
 - Each update order moves the hero by the speed that its name says, under the gravity for rising,
-  letting go or falling, with nothing rounded (motion.stet).
+  letting go or falling, with nothing rounded. A speed becomes the top fall speed just when gravity
+  would take it past that (motion.stet).
+- On no frame of any run does the hero fall faster than its top fall speed, going by its speed or by its
+  positions (run.stet, takeoffs.stet). That the page prints that same speed is only tested.
 - The hero stands until all of its width is off the near ledge, and then falls, in its coyote time too.
   Its one jump starts from wherever it has got to, and nothing else lifts it (run.stet).
 - Just when a step lands, gets a toehold, is too early, hits the side, clips the corner, falls in or
@@ -177,6 +185,8 @@ tested, on generated designs and at the limits of the settings. The files are in
 
 - The textbook's gravity for letting go of a tap under 100%, and the ideal curves that are drawn.
 - That a corrected tap is within 0.003 tiles of its height unless it has the hardest release.
+- That Top fall speed changes none of the textbook's four constants, and that with it off the figures
+  and the code are what they were before there was such a setting.
 - Reading what's typed, and that a link or Back gives back the design that it was made from.
 - Finding the damage in a link. That the page's own links have none is tested for every value of each
   setting, and on generated designs, whose links are also cut at every length.
@@ -186,12 +196,13 @@ tested, on generated designs and at the limits of the settings. The files are in
   with a plain model, and the hero is checked to be in the picture, on generated designs.
 - The wording of the reach table's cells, its drawing and its copy, when the offers are shown, what
   picking a cell or an offer does, and that old figures are never shown.
-- That the picture stays put, and that it all fits a phone. Speed was only measured by hand. On the
-  slowest design, the table and the offers take under 0.1 s, after the sliders have rested for 0.2 s.
+- That the picture and a picked cell stay put, and that it all fits a phone. The strips' colors were
+  only looked at, and speed was only measured by hand. On the slowest design, the table and the offers
+  take under 0.1 s, after the sliders have rested for 0.2 s.
 - The JavaScript and Python code, which test/snippets.stet runs with both sets of constants, and
-  compares with the page on every frame of a jump. It also runs the JavaScript with a 32-bit height,
-  which does no harm, and a 32-bit speed, which does. The GDScript and C# are compared with those as
-  text, but have never been compiled.
+  compares with the page on every frame of a jump and of a fall off the ledge, with and without a top
+  fall speed. It also runs the JavaScript with a 32-bit height, which does no harm, and a 32-bit speed,
+  which does. The GDScript and C# are compared with those as text, but have never been compiled.
 
 ## The code
 

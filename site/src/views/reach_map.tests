@@ -49,7 +49,7 @@ test "the table and its drawing fit a phone, even with long figures" {
   tab = open_tab("/?jump=corrected~run_up~1~run_speed~20~height~10~duration~1.2~ledge~-2.55")
   tab.resize(320, 740)
   wait(1s)
-  expect text_of(tab, ".reach td").contains(" to 20 (page's limit)")
+  expect text_of(tab, ".reach td").contains(" to 20+")
   for part in ["html", ".reach .sides", ".reach .sides > :first-child", ".reach table"] {
     expect not tab.overflows_horizontally(css(part))
   }

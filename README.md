@@ -113,14 +113,15 @@ the 32-bit floats in many engines' vectors can be off by more than that. In thos
 ## What's proved
 
 These hold for every design, on calls that finish without overflowing. That no design overflows is only
-tested, on generated designs and at the limits of the settings. The files are in site/src/rules.
+tested, on generated designs and at the limits of the settings. They're about the arithmetic, so what
+the page prints and draws, and the copied code, are only tested. The files are in site/src/rules.
 
 **The settings**
 - No field, drag or link can put a setting outside its limits, and setting one thing changes no other.
   The jump's times become the nearest whole number of frames, and a tap lasts at least one. The wanted
   window is rounded up (design.stet).
-- The wanted window changes no constant, nor the level and the tap that the strips and the verdict are
-  worked out from. The gap, the ledge and coyote time change no constant (tuning.stet, run.stet).
+- The wanted window changes no constant, and nothing that the strips and the verdict are worked out
+  from. The gap, the ledge and coyote time change no constant (tuning.stet, run.stet).
 - The run-up, the gap, the ledge, the hero's width and its speed are exactly those of the design
   (run.stet).
 
@@ -130,32 +131,35 @@ tested, on generated designs and at the limits of the settings. The files are in
 - The corrected held jump passes that height by less than 0.003 tiles, and lands on just the frame
   that's nearest to that time. The corrected tap passes its own height, and is never higher than a held
   jump (tuning.stet).
-- The correction keeps the rising gravity, and letting go multiplies that by 1 to 10. No slower launch,
-  gentler fall or harder release in that range would meet its goal with 0.001 tiles to spare
-  (tuning.stet). The release is only tuned for a tap height under 100%.
-- The textbook has just the Top fall speed that was asked for, and neither set has one while it's off.
-  The correction never lowers it. It raises it only past speeds at which no falling gravity gets the
-  corrected jump down in time with 0.001 tiles to spare (tuning.stet).
+- The correction keeps the rising gravity. No slower launch would reach your height, and no gentler
+  fall would land on time. For a tap under 100%, letting go multiplies gravity by 1 to 10, and by as
+  much as still lets the tap reach its height (tuning.stet).
+- The textbook keeps your Top fall speed, and neither set of constants has one while it's off. The
+  correction never lowers it. It raises it only if no falling gravity would land on time, and then as
+  little as it can (tuning.stet). That's for the same launch and rising gravity, so a smaller Faster
+  fall may let you keep your speed.
+- In the last two points, a jump only counts as reaching a height or landing if it has 0.001 tiles to
+  spare. So a Top fall speed that only just lands on time can still be raised.
 - At 100%, gravity once let go equals rising gravity in both sets of constants, and every press has the
   held jump's height on every frame of a jump on level ground (tuning.stet). That the two strips then
   match is only tested.
 - A jump that's called "as you asked" does reach your height, and lands on that frame (report.stet).
-  That every corrected jump is called so is only tested.
-- A changed fall is reported just when the constants are corrected and their rounded ratio isn't the
-  setting, and the figure is that ratio (report.stet). Printing it is only tested.
+  The proof doesn't rule out its going too high. That every corrected jump is called so is only tested.
+- A changed fall is reported just when the constants are corrected and falling over rising gravity
+  doesn't round to your Faster fall. The figure is that rounded ratio (report.stet).
 
 **A run**
 - Each update order moves the hero by the speed that its name says, under the gravity for rising,
   letting go or falling, with nothing rounded. A speed becomes the top fall speed just when gravity
   would take it past that (motion.stet).
-- On no frame of any run does the hero fall faster than its top fall speed, going by its speed or by its
-  positions (run.stet, takeoffs.stet). That the page prints that same speed is only tested.
+- The hero never falls faster than the constants' top fall speed, going by its speed or by its positions
+  (run.stet, takeoffs.stet). With corrected constants, that can be higher than the one you set.
 - The hero stands until all of its width is off the near ledge, and then falls, in its coyote time too.
   Its one jump starts from wherever it has got to, and nothing else lifts it (run.stet).
-- Just when a step lands, gets a toehold, is too early, hits the side, clips the corner, falls in or
-  goes on. A step that passes the far edge with the hero's feet below the top, before or after it, ends
-  the run and is never a landing. No run is ended in the open (course.stet).
-- Every frame is judged by that rule from its stepped positions. Every attempt ends, with one outcome,
+- Each step is judged as the rules above say: it lands, lands partly on, is too early, hits the side,
+  clips the corner, falls in or goes on. If the hero's feet are below the top at either end of the step
+  that passes the far edge, the run ends and it's never a landing. No run ends in midair (course.stet).
+- Every frame is judged that way from its stepped positions. Every attempt ends, with one outcome,
   and until then the hero is never inside a ledge or the pit's floor. One that clears the gap ends by
   coming down on the far ledge (run.stet, takeoffs.stet).
 
@@ -163,10 +167,10 @@ tested, on generated designs and at the limits of the settings. The files are in
 - Each takeoff's outcome is what playing the game from frame 0 gives, and the window is exactly those
   that clear the gap. The playable game moves its hero by the same step (takeoffs.stet, turn.stet).
 - Every frame is tried until the hero's back leaves the near ledge, and then one for each frame of
-  coyote time. The list stops sooner only if a hero that doesn't jump has ended its run by then.
-  If it's still on the near ledge, it has either got across or run into a higher one (takeoffs.stet).
-- A strip's stretches give each frame its own outcome, and the ranges in the headline are exactly the
-  window (report.stet). Printing and drawing them is only tested.
+  coyote time. A strip stops sooner only if a hero that doesn't jump has already landed on the far
+  ledge, hit it or fallen in (takeoffs.stet).
+- A strip gives each frame its own outcome, and the verdict's ranges of frames are exactly the window
+  (report.stet).
 - A ledge is called too high just when no takeoff lands on it, even in part, and the held jump has fewer
   than two frames at or above its top (report.stet). No held jump then lands on it at any gap width.
   Nor does a tap, unless falling or letting go has less gravity than rising (takeoffs.stet). The
@@ -175,11 +179,13 @@ tested, on generated designs and at the limits of the settings. The files are in
 **The reach table and the offers**
 - They count takeoffs by a shortcut, which gives the same count as playing every one, and the same
   answer for a hero that doesn't jump (tally.stet, takeoffs.stet).
-- Every tenth in a cell's stretch does what its column says. No wider one does, nor the next narrower
-  one, and a cell is empty only if none does. The rows are for just the heights in the rules above,
+- Every gap in a cell's stretch does what its column says. No wider one does, nor the next narrower
+  one, and a cell is a dash only if none does. The rows are for just the heights in the rules above,
   highest first (reach.stet).
 - An offer has the window, and just the frames that it names. No nearer value has the window, nor a
   smaller one that's as near. A setting is left out only if no value works (offers.stet).
+- The last two points only cover gaps and offered ledges in whole tenths of a tile, within the settings'
+  limits. A value in between can work too, such as a gap of 9.23 where 9.2 is offered.
 
 ## What's only tested
 

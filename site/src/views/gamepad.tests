@@ -1,4 +1,4 @@
-import test_tabs { BrowserTab, css, wait }
+import test_tabs { BrowserTab, becomes_true, css, open_tab, wait }
 import ../steps { enter, hero_position, open_small_design, text_of }
 
 with test_tabs
@@ -22,6 +22,29 @@ test "a held jump lands on just the frames that the window counts" {
   expect text_of(tab, ".caption b") == "You pressed on frame {frame}:"
   expect text_of(tab, ".score b") == if 5 <= frame <= 7 { "Landed 1 of 1" } else { "Landed 0 of 1" }
   expect text_of(tab, ".pad span").starts_with(if 5 <= frame <= 7 { "Made it!" } else { "Missed" })
+}
+
+// The frame that's shown, for a hero that runs 7 tiles in 60 frames.
+fn frame_shown(tab: BrowserTab, run_up: F64) -> Int {
+  ((hero_position(tab).0 + run_up) * 60.0 / 7.0).round().to_int_clamped(0)
+}
+
+test "a screen that's as fast as the game shows every frame, so a window of one can be hit" {
+  set_time_limit(120s)
+  tab = open_tab("/?jump=run_up~5.1~gap~5.7")
+  tab.set_frame_rate(60)
+  expect text_of(tab, ".gap h2") == "Cleared by a held jump on frame 50"
+  wait(each(0ms, 5ms, 11ms))
+  tab.click("Try it yourself")
+  for frame in 0..50 {
+    expect becomes_true(1s, () => frame_shown(tab, 5.1) != frame)
+    expect frame_shown(tab, 5.1) == frame + 1
+  }
+
+  tab.key_down("space")
+  wait(1s)
+  expect text_of(tab, ".caption b") == "You pressed on frame 50:"
+  expect text_of(tab, ".score b") == "Landed 1 of 1"
 }
 
 test "a toehold is a miss when the whole hero has to land" {

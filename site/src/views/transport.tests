@@ -1,4 +1,4 @@
-import test_tabs { wait }
+import test_tabs { becomes_true, open_tab, wait }
 import ../steps { enter, hero_position, open_small_design, stage_points, text_of }
 
 with test_tabs
@@ -25,6 +25,18 @@ test "a replay runs at the game's own rate, and can be paused and slowed" {
   expect text_of(tab, ".readout") == "Frame 7, height 0.75"
   wait(2s)
   expect hero_position(tab) == (3.0, 1.0) and tab.is_visible("Replay")
+}
+
+test "a replay shows every frame on a screen that's as fast as the game" {
+  set_time_limit(120s)
+  tab = open_tab("/?jump=run_up~5.1~gap~5.7")
+  tab.set_frame_rate(60)
+  wait(each(0ms, 5ms, 11ms))
+  tab.click("Replay")
+  for frame in 0..90 {
+    expect becomes_true(1s, () => tab.value("Frame") != "{frame}")
+    expect tab.value("Frame") == "{frame + 1}"
+  }
 }
 
 test "a change to the design ends a replay, and shows the new attempt whole" {

@@ -1,0 +1,69 @@
+import ./rules/link
+import ./rules/run { Level }
+import ./rules/tuning
+import ./rules/turn { Turn }
+
+// A screen that refreshes evenly, in a browser that rounds its times down to so many milliseconds.
+data Screen { hertz: F64, rounding_ms: F64, start_ms: F64 }
+
+fn Screen.time_of(self, refresh: Int) -> F64 {
+  ((@start_ms + F64(refresh) * 1000.0 / @hertz) / @rounding_ms).floor() * @rounding_ms
+}
+
+// How many frames the game moves on each refresh.
+fn Screen.moves(self, frame_rate: Int, refreshes: Int, is_slow: Bool = false) -> List<Int> {
+  var pace = Pace(@time_of(0)), moves = List<Int>()
+  for refresh in 1..=refreshes {
+    moves.push(pace.frames_due(@time_of(refresh), frame_rate, is_slow))
+  }
+
+  moves
+}
+
+// The same screen with each rounding, and with the turn starting at several moments.
+fn screens(hertz: F64) -> List<Screen> {
+  [0.1, 1.0].flat_map(rounding_ms => {
+    List.filled_by(12, i => Screen { hertz, rounding_ms, start_ms: 98_765.0 + 1.087 * F64(i) })
+  })
+}
+
+// How many refreshes each frame lasts, which is none if it's skipped.
+fn lengths(moves: [Int]) -> List<Int> {
+  var found = List<Int>(), length = 0
+  for move in moves {
+    length += 1
+    for _ in 0..move { found.push(replace(edit length, 0)) }
+  }
+
+  found
+}
+
+test "at 60 fps on a 60 Hz screen, a press as frame 50 is shown lands, when only that frame does" {
+  design = link.read("run_up~5.1~gap~5.7")
+  level = Level(design, tuning.textbook(design))
+  for screen in screens(60.0) {
+    var turn = Turn()
+    for move in screen.moves(60, 120) {
+      expect move == 1
+      turn.advance(level)
+      if turn.run.frame == 50 { turn.press() }
+    }
+
+    expect turn.pressed_on == 50 and turn.run.outcome == :cleared
+  }
+}
+
+test "each frame lasts two refreshes at half the screen's rate, and two or three at 60 on 144" {
+  (frame_rate, hertz, longest) = each((30, 60.0, 2), (60, 120.0, 2), (60, 144.0, 3))
+  for screen in screens(hertz) {
+    found = lengths(screen.moves(frame_rate, 600))
+    expect found.min() == 2 and found.max() == longest
+  }
+}
+
+test "a second of play is 120 frames at 120 fps on a 60 Hz screen" {
+  for screen in screens(60.0) {
+    moves = screen.moves(120, 300)
+    for from in 0..=240 { expect 119 <= moves[from..from + 60].sum() <= 121 }
+  }
+}

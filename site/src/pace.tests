@@ -67,3 +67,70 @@ test "a second of play is 120 frames at 120 fps on a 60 Hz screen" {
     for from in 0..=240 { expect 119 <= moves[from..from + 60].sum() <= 121 }
   }
 }
+
+// A generated value that stands for a browser with either rounding, at any moment.
+data Browser { is_coarse: Bool, start: u32 }
+
+fn Browser.on(self, hertz: F64) -> Screen {
+  Screen { hertz, rounding_ms: if @is_coarse { 1.0 } else { 0.1 }, start_ms: F64(@start) / 997.0 }
+}
+
+test "at any frame rate, a screen that's as fast or faster skips no frame" (
+  browser: Browser,
+  extra: u16,
+) {
+  for frame_rate in 20..=240 {
+    // A screen that's only just faster is the likeliest to.
+    for extra_hertz in [F64(extra) / 10_000.0, F64(extra) / 100.0] {
+      expect browser.on(F64(frame_rate) + extra_hertz).moves(frame_rate, 200).max() == 1
+    }
+  }
+}
+
+test "at any whole multiple up to 500 Hz, each frame lasts equally many refreshes" (
+  browser: Browser,
+  is_slow: Bool,
+) {
+  for frame_rate in 20..=240 {
+    for multiple in 1..=500 / frame_rate {
+      length = if is_slow { 4 * multiple } else { multiple }
+      moves =
+        browser.on(F64(frame_rate * multiple)).moves(frame_rate, 20 * length, is_slow: is_slow)
+      expect lengths(moves) == List.filled(20, length)
+    }
+  }
+}
+
+test "on any screen, the game is never much more than a frame from where the clock has it" (
+  browser: Browser,
+  hundredths: u16,
+  is_slow: Bool,
+) {
+  hertz = 20.0 + F64(hundredths) / 100.0
+  for frame_rate in 20..=240 {
+    frames_a_second = F64(frame_rate) * if is_slow { 0.25 } else { 1.0 }
+    var frame = 0
+    for i, move in browser.on(hertz).moves(frame_rate, 300, is_slow: is_slow) {
+      frame += move
+      expect -0.5 < frames_a_second * F64(i + 1) / hertz - F64(frame) < 1.5
+    }
+  }
+}
+
+// The hitch leaves the game's frames falling due at any point between two refreshes.
+test "after a hitch of any length, at most two frames are uneven and no more are skipped" (
+  browser: Browser,
+  hitch: u16,
+) {
+  hitch_ms = F64(hitch) / 500.0
+  for (frame_rate, multiple) in [(60, 1), (30, 2), (60, 2), (48, 3), (144, 1), (60, 4), (240, 1)] {
+    even = browser.on(F64(frame_rate * multiple))
+    var pace = Pace(even.time_of(0) - hitch_ms), moves = List<Int>()
+    _ = pace.frames_due(even.time_of(0), frame_rate, false)
+    for refresh in 1..=200 {
+      moves.push(pace.frames_due(even.time_of(refresh), frame_rate, false))
+    }
+
+    expect moves.max() == 1 and lengths(moves).count(it => it != multiple) <= 2
+  }
+}

@@ -100,6 +100,10 @@ land late, as the textbook constants do.
   names. A setting with no such value is left out, and if all three are, the page says so.
 - **Old figures are never shown.** The table and the offers follow a moment after a change, and until
   then they can't be read, picked or copied.
+- **Try it yourself and Replay show every frame** on a screen that refreshes evenly at the Frame rate or
+  faster, even if the browser rounds its times to a millisecond. At a whole multiple of the Frame rate,
+  up to 500 Hz, each frame lasts equally many refreshes. The game keeps its speed, so a slower screen
+  still skips frames, and so does a browser that misses a refresh.
 - **The picture stays put** as the ledge moves, so the verdict and all that comes and goes with it are
   below the picture.
 
@@ -202,6 +206,7 @@ the page prints and draws, and the copied code, are only tested. The files are i
   with a plain model, and the hero is checked to be in the picture, on generated designs.
 - The wording of the reach table's cells, its drawing and its copy, when the offers are shown, what
   picking a cell or an offer does, and that old figures are never shown.
+- The pace of the game and the replay, at every frame rate, on made-up screens with rounded times.
 - That the picture and a picked cell stay put, and that it all fits a phone. The strips' colors were
   only looked at, and speed was only measured by hand. On the slowest design, the table and the offers
   take under 0.1 s, after the sliders have rested for 0.2 s.

@@ -117,8 +117,9 @@ test "on any screen, the game is never much more than a frame from where the clo
   }
 }
 
-// The hitch leaves the game's frames falling due at any point between two refreshes.
-test "after a hitch of any length, at most two frames are uneven and no more are skipped" (
+// The hitch leaves the game's frames falling due at any point between two refreshes, and it cuts
+// into the first frame, which can then last any time.
+test "after a hitch of any length, at most two later frames are uneven, and none is skipped" (
   browser: Browser,
   hitch: u16,
 ) {
@@ -131,6 +132,17 @@ test "after a hitch of any length, at most two frames are uneven and no more are
       moves.push(pace.frames_due(even.time_of(refresh), frame_rate, false))
     }
 
-    expect moves.max() == 1 and lengths(moves).count(it => it != multiple) <= 2
+    expect moves.max() == 1 and lengths(moves)[1..].count(it => it != multiple) <= 2
+  }
+}
+
+test "switching slow motion on and off skips no frame" (browser: Browser, extra: u8, period: u8) {
+  for frame_rate in 20..=240 {
+    screen = browser.on(F64(frame_rate) + F64(extra) / 50.0)
+    var pace = Pace(screen.time_of(0))
+    for refresh in 1..=200 {
+      is_slow = refresh / (10 + Int(period) % 50) % 2 == 0
+      expect pace.frames_due(screen.time_of(refresh), frame_rate, is_slow) <= 1
+    }
   }
 }

@@ -10,17 +10,53 @@ fn find_grip(tab: BrowserTab, drawn_width: F64 = 840.0) -> (F64, F64, F64) {
   (grip.x - stage.x + grip.width / 2.0, grip.y - stage.y + grip.height / 2.0, tile)
 }
 
-test "dragging the grip moves the ledge by as many tiles, until it's let go" {
-  tab = open_small_design()
+// Takes hold of the grip, and returns what find_grip does.
+fn hold_grip(tab: BrowserTab) -> (F64, F64, F64) {
   (x, y, tile) = find_grip(tab)
   tab.point_at(css(".picture"), x, y)
   tab.pointer_down()
+  (x, y, tile)
+}
+
+fn gap_and_ledge(tab: BrowserTab) -> (Text, Text) {
+  (tab.value("Gap width"), tab.value("Ledge height"))
+}
+
+test "dragging the grip moves the ledge by as many tiles, until it's let go" {
+  tab = open_small_design()
+  (x, y, tile) = hold_grip(tab)
   tab.point_at(css(".picture"), x + tile, y)
   tab.point_at(css(".picture"), x + 2.25 * tile, y + 1.5 * tile)
   tab.pointer_up()
   tab.hover(css(".grip"))
   expect tab.value("Gap width") == "4" and tab.value("Ledge height") == "-0.5"
   expect stage_points(tab, ".far", "transform")[0] == (4.0, -0.5)
+}
+
+test "a sideways drag keeps a height that's between two tenths, and coming back restores it" {
+  tab = open_tab("/?jump=ledge~2.85~gap~3")
+  (x, y, tile) = hold_grip(tab)
+  tab.point_at(css(".picture"), x - 0.5 * tile, y)
+  expect gap_and_ledge(tab) == ("2.5", "2.85")
+  tab.point_at(css(".picture"), x - 0.5 * tile, y - 0.25 * tile)
+  expect gap_and_ledge(tab) == ("2.5", "3.1")
+  tab.point_at(css(".picture"), x - 0.5 * tile, y)
+  tab.pointer_up()
+  expect gap_and_ledge(tab) == ("2.5", "2.85")
+  expect text_of(tab, ".gap h2") == "Cleared by a held jump on frames 36 to 40"
+}
+
+test "a click on the grip that slips a pixel changes nothing" {
+  tab = open_tab("/?jump=gap~5.65")
+  tab.resize(1280, 900)
+  for across in [-1.0, 0.0, 1.0] {
+    for down in [-1.0, 0.0, 1.0] {
+      (x, y, _) = hold_grip(tab)
+      tab.point_at(css(".picture"), x + across, y + down)
+      tab.pointer_up()
+      expect gap_and_ledge(tab) == ("5.65", "1")
+    }
+  }
 }
 
 test "a drag that the browser cancels puts the ledge back" {

@@ -60,6 +60,14 @@ pub fn Setting.snap(self, number: F64) -> Int {
   (steps * @step).clamp(@low, @high)
 }
 
+// A drag's value, once the pointer is so many tiles from where it began in the setting's direction.
+pub fn Setting.dragged(self, from: Int, distance: F64) -> Int {
+  // A drag changes a setting only if it moves in that setting's direction.
+  claim result == if distance.abs() < 0.05 { from } else { @snap(@number(from) + distance) }
+
+  @snap(@number(from) + distance)
+}
+
 pub type Design {
   pub readonly height: Int = 300,
   pub readonly duration: Int = 80,

@@ -17,6 +17,23 @@ test "a dragged value snaps to a step, and stops at the limits" {
   expect Setting.gap.snap(-7.0) == 50 and Setting.gap.snap(1e30) == 2000
 }
 
+test "from any value, a drag keeps it within 0.05 tiles, and then goes by tenths the pointer's way" {
+  setting = each(Setting.gap, Setting.ledge)
+  for from in setting.low..=setting.high {
+    for distance in [-0.0499, -0.001, 0.0, 0.001, 0.0499] {
+      expect setting.dragged(from, distance) == from
+    }
+
+    for hundredths in [5, 6, 25, 100] {
+      distance = F64(hundredths) / 100.0
+      (less, more) = (setting.dragged(from, -distance), setting.dragged(from, distance))
+      expect less <= from <= more and less % 10 == 0 and more % 10 == 0
+      expect (less - max(from - hundredths, setting.low)).abs() <= 5
+      expect (more - min(from + hundredths, setting.high)).abs() <= 5
+    }
+  }
+}
+
 test "times become the nearest whole number of frames" {
   var design = Design()
   expect design.air_frames() == 48 and design.tap_frames() == 5

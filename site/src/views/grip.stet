@@ -33,7 +33,7 @@ fn follow(event: PointerEvent) {
 }
 
 fn move(setting: Setting, from: Int, distance: F64) {
-  workbench.set(setting, setting.snap(setting.number(from) + distance))
+  workbench.set(setting, setting.dragged(from, distance))
 }
 
 fn cancel() {

@@ -104,6 +104,9 @@ land late, as the textbook constants do.
   faster, even if the browser rounds its times to a millisecond. At a whole multiple of the Frame rate,
   up to 500 Hz, each frame lasts equally many refreshes. The game keeps its speed, so a slower screen
   still skips frames, and so does a browser that misses a refresh.
+- **A drag changes a setting only if it moves in that direction.** Gap width and Ledge height each have
+  the value that they began with whenever the pointer is less than 0.05 tiles from where it began,
+  across for one and up or down for the other. Further out, they go by tenths.
 - **The picture stays put** as the ledge moves, so the verdict and all that comes and goes with it are
   below the picture.
 
@@ -124,6 +127,8 @@ the page prints and draws, and the copied code, are only tested. The files are i
 - No field, drag or link can put a setting outside its limits, and setting one thing changes no other.
   The jump's times become the nearest whole number of frames, and a tap lasts at least one. The wanted
   window is rounded up (design.stet).
+- A drag of less than 0.05 tiles in a setting's direction leaves it as it began (design.stet). Turning
+  the pointer's pixels into tiles is only tested, and so is going by tenths further out.
 - The wanted window changes no constant, and nothing that the strips and the verdict are worked out
   from. The gap, the ledge and coyote time change no constant (tuning.stet, run.stet).
 - The run-up, the gap, the ledge, the hero's width and its speed are exactly those of the design

@@ -60,11 +60,15 @@ pub fn Setting.snap(self, number: F64) -> Int {
   (steps * @step).clamp(@low, @high)
 }
 
+// A pointer that has strayed less than this many tiles hasn't moved that way.
+const drag_slack = 0.05
+
 // A drag's value, once the pointer is so many tiles from where it began in the setting's direction.
 pub fn Setting.dragged(self, from: Int, distance: F64) -> Int {
   // A drag changes a setting only if it moves in that setting's direction.
   claim result == if distance.abs() < 0.05 { from } else { @snap(@number(from) + distance) }
 
+  if -drag_slack < distance < drag_slack { return from }
   @snap(@number(from) + distance)
 }
 

@@ -1,9 +1,10 @@
 // Builds a small game around the JavaScript that the page offers, with the collisions that its
 // comments ask for, and checks that it clears a gap on the same frames as the page does.
 import exec
-import /site/src/rules/design { Design }
+import random
+import /site/src/rules/design { Design, Setting, off }
 import /site/src/rules/link
-import /site/src/rules/motion { Physics }
+import /site/src/rules/motion { Order, Physics }
 import /site/src/rules/run { Level }
 import /site/src/rules/snippet { Target }
 import /site/src/rules/takeoffs
@@ -98,7 +99,25 @@ fn plain_box_test_differs() -> Bool {
   jump == List.filled_by(9, i => 53 + i) and not drop.has(no_jump)
 }
 
-fn designs() -> List<Design> { [link.read(coyote_jump), link.read(long_drop)] }
+// Any design at all, but with a ledge that the hero can jump to, and a gap that it may well clear.
+fn drawn_design(seed: Int) -> Design {
+  var rng = random.new(seed), design = Design()
+  for setting in Setting.all {
+    design.set(setting, setting.low + rng.below(setting.high - setting.low + 1))
+  }
+
+  if rng.below(2) == 0 { design.set(:top_fall_speed, off) }
+  if rng.below(2) == 0 { design.set(:coyote, 0) }
+  design.set_order(Order.all[rng.below(Order.all.size)])
+  design.set_corrected(rng.below(2) == 0)
+  design.set(:ledge, design.height - rng.below(design.height + 600))
+  design.set(:gap, 50 + rng.below(min(1950, design.run_speed * design.duration / 100)))
+  design
+}
+
+fn designs() -> List<Design> {
+  [link.read(coyote_jump), link.read(long_drop)] + List.filled_by(150, seed => drawn_design(seed))
+}
 
 fn main() -> u8 {
   var failures = designs().count(design => not agrees(design))

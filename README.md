@@ -52,6 +52,9 @@ land late, as the textbook constants do.
   fails, and so does falling two tiles below the lower ledge. The hero drops on the step after the one
   that takes it off the ledge, and coyote time counts from its first frame off it. A step that leaves
   the near ledge and comes down past its top is too early, like any that comes back down on it.
+- **The copied code says how to drop off a ledge as the page does,** since a plain box test drops the
+  hero a frame sooner. Look for ground at the x from before the step. The first step of the drop is
+  then the first of coyote time, or too late for a jump if there's none.
 - **Ties with an edge are decided exactly, and aren't marked.** A line by the strips says that the count
   is for this run-up, and that a real game can gain or lose a few frames at the window's ends.
 - **At a Tap height of 100%, every press gives the same jump,** however short it is. Gravity once let go
@@ -219,6 +222,9 @@ the page prints and draws, and the copied code, are only tested. The files are i
   compares with the page on every frame of a jump and of a fall off the ledge, with and without a top
   fall speed. It also runs the JavaScript with a 32-bit height, which does no harm, and a 32-bit speed,
   which does. The GDScript and C# are compared with those as text, but have never been compiled.
+- That a game which follows the code's comments has the page's window for a held jump.
+  test/collisions.stet builds one around the JavaScript, and plays 152 designs. Like the page, it ends a
+  run at the far ledge's side or corner.
 
 ## The code
 

@@ -66,7 +66,7 @@ fn step_function(design: Design, physics: Physics, target: Target) -> List<Text>
   language = target.language
   statements = choose_gravity(target) + moves(physics, target)
   var body = statements.map(statement => "{statement}{language.line_end}")
-  body.push("{language.comment} Resolve collisions here, and set hero.vy to 0 on the ground.")
+  for line in collision_advice(design) { body.push("{language.comment} {line}") }
 
   var lines: List<Text> = [
     "{language.comment} Call this once a step. `jumps` is true on the step that a jump begins.",
@@ -88,6 +88,23 @@ fn step_function(design: Design, physics: Physics, target: Target) -> List<Text>
   for line in body { lines.push("{language.indent}{line}") }
   if language is :javascript | :csharp { lines.push("}") }
   lines
+}
+
+// A plain box test would drop the hero a step sooner than the page does. A game that took the
+// ground that's found this way as leave to jump would allow a jump a step later.
+fn collision_advice(design: Design) -> List<Text> {
+  for_a_jump = if design.coyote > 0 {
+    "also the first of coyote time"
+  } else {
+    "too late for a jump"
+  }
+
+  [
+    "Resolve collisions here, and set hero.vy to 0 on the ground.",
+    "To get the same window, look for ground at the x from before this step, so that",
+    "the hero starts to drop on the step after the one that takes it off a ledge.",
+    "That first step of the drop is {for_a_jump}.",
+  ]
 }
 
 table signature(language: Language) -> Str {

@@ -30,6 +30,9 @@ test "the copied code has the constants in pixels, and the chosen update order" 
       hero.vy += gravity * DT;
       hero.y += hero.vy * DT;
       // Resolve collisions here, and set hero.vy to 0 on the ground.
+      // To get the same window, look for ground at the x from before this step, so that
+      // the hero starts to drop on the step after the one that takes it off a ledge.
+      // That first step of the drop is too late for a jump.
     }
     """
 }
@@ -50,6 +53,18 @@ test "the code says how much coyote time was counted on" {
   tab = open_small_design()
   enter(tab, "Coyote time", "3")
   expect copy_code(tab).contains("// Allow one for 3 frames after the hero runs off a ledge.")
+}
+
+test "the code says when to drop off a ledge in every language, with or without coyote time" {
+  tab = open_small_design()
+  (language, comment) = each(("JavaScript", "//"), ("Python", "#"), ("GDScript", "#"), ("C#", "//"))
+  tab.click(language)
+  for (coyote, ending) in [("0", "too late for a jump"), ("3", "also the first of coyote time")] {
+    enter(tab, "Coyote time", coyote)
+    code = copy_code(tab)
+    expect code.contains("{comment} To get the same window, look for ground at the x from before")
+    expect code.contains("{comment} That first step of the drop is {ending}.")
+  }
 }
 
 test "the GDScript and the C# say to keep the vertical speed in a 64-bit float" {

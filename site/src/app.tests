@@ -130,9 +130,24 @@ test "the correction lands on time under a top fall speed, and owns up if it has
   }
 
   expect text_of(tab, ".raised-speed")
-    .starts_with("To land on time, the top fall speed is 9.457 tiles/s. You asked for 6,")
+    == "To land on time with a margin of 0.001 tiles, the top fall speed is 9.457 tiles/s. You asked for 6, which is too slow for that at any falling gravity. To keep it, try a longer or a lower jump."
+  enter(tab, "Faster fall", "1")
+  expect constants(tab)[4] == "7.818"
   tab.click("Textbook")
   expect constants(tab)[4] == "6.000" and tab.count(css(".raised-speed")) == 0
+}
+
+test "a raised top fall speed names the margin, and a smaller Faster fall if that would keep it" {
+  (settings, asked, raised, kept) = each(
+    ("top_fall_speed~9", "9", "9.457", "9.000"),
+    ("height~1~duration~0.5~top_fall_speed~5", "5", "5.001", "5.000"),
+  )
+  tab = open_tab("/?jump={settings}~corrected")
+  expect constants(tab)[4] == raised
+  expect text_of(tab, ".raised-speed")
+    == "To land on time with a margin of 0.001 tiles, the top fall speed is {raised} tiles/s. You asked for {asked}, which is too slow for that at any falling gravity. To keep it, try a smaller Faster fall, or a longer or a lower jump."
+  enter(tab, "Faster fall", "1")
+  expect constants(tab)[4] == kept and tab.count(css(".raised-speed")) == 0
 }
 
 test "an entry that can't be used is explained, and changes nothing" {

@@ -150,6 +150,30 @@ test "a raised top fall speed names the margin, and a smaller Faster fall if tha
   expect constants(tab)[4] == kept and tab.count(css(".raised-speed")) == 0
 }
 
+test "a smaller Faster fall is suggested just when taking that advice keeps the top fall speed" {
+  set_time_limit(120s)
+  var advice_given = Set<Bool>()
+  tab = open_tab("/?jump=corrected")
+  for order in ["Velocity first", "Position first", "Averaged"] {
+    tab.click(order)
+    for fall in ["1", "1.05", "1.8", "4"] {
+      for top in ["5", "7.4", "7.6", "7.81", "7.82", "9", "11.5"] {
+        enter(tab, "Faster fall", fall)
+        enter(tab, "Top fall speed", top)
+        note = text_of(tab, ".raised-speed")
+        expect (note == "") == (constants(tab)[4].to_float() == top.to_float())
+        if note == "" { continue }
+        enter(tab, "Faster fall", "1")
+        is_kept = constants(tab)[4].to_float() == top.to_float()
+        expect note.contains("try a smaller Faster fall") == is_kept
+        advice_given.add(is_kept)
+      }
+    }
+  }
+
+  expect advice_given.size == 2
+}
+
 test "an entry that can't be used is explained, and changes nothing" {
   tab = open_tab("/")
   before = constants(tab)

@@ -11,14 +11,6 @@ been tried in Chromium.
     stet prove --thorough && stet test --thorough --scripts
     stet release        # writes the site to site/dist
 
-## An open question
-
-**Should the correction raise a Top fall speed that's too low to land on time?** The default jump has a
-third of a second to fall 3 tiles, which no gravity can do at 6 tiles/s. Landing on time is the older
-rule, so the page keeps it, raises the speed as little as it can, and says so. That's the one time when
-it changes more than the falling gravity to land on time. The other choice is to keep the speed and
-land late, as the textbook constants do.
-
 ## Using it
 
 1. Set the jump, the hero, the gap and your game loop, or start from a preset. The far ledge can be
@@ -75,9 +67,10 @@ land late, as the textbook constants do.
 - **Top fall speed is 5 to 60 tiles/s, or off.** It's off by default, in every preset and in a link that
   leaves it out, and then it's in no number and no code. To turn it off, type "off", empty its field or
   slide it past 60.
-- **The correction keeps your Top fall speed if any falling gravity lands on time with it.** If none
-  does, the corrected constants have the lowest top fall speed with which one does, and the page gives
-  both figures.
+- **The correction keeps your Top fall speed if any falling gravity lands on time with it,** with a
+  margin of 0.001 tiles. If none does, the corrected constants have the lowest top fall speed with which
+  one does, even past 60. A note then gives both speeds and the margin, and suggests a longer or a lower
+  jump. It suggests a smaller Faster fall first, just when Faster fall 1 would keep your speed.
 - **A preset sets its own frame rate,** which is 60, or 30 for Retro.
 - **A damaged link says so.** That's one with a word that the page doesn't know, or with a setting whose
   value is missing, unreadable or out of limits. The notice names each such setting, which keeps its
@@ -205,6 +198,7 @@ the page prints and draws, and the copied code, are only tested. The files are i
 - That a corrected tap is within 0.003 tiles of its height unless it has the hardest release.
 - That Top fall speed changes none of the textbook's four constants, and that with it off the figures
   and the code are what they were before there was such a setting.
+- When the note about a raised top fall speed suggests a smaller Faster fall.
 - Reading what's typed, and that a link or Back gives back the design that it was made from.
 - Finding the damage in a link. That the page's own links have none is tested for every value of each
   setting, and on generated designs, whose links are also cut at every length.

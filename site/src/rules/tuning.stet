@@ -10,7 +10,7 @@ part proofs/tuning
 
 // The correction passes each goal by this many thousandths of a tile. A jump that met its goal
 // exactly could go either way in a real game, whose floats are rounded.
-const margin = 1
+pub const margin = 1
 
 pub fn textbook(design: Design) -> Physics {
   claim result.constants == Ideal(design).constants() and ideal.suits(result.constants, design)

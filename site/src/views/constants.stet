@@ -1,5 +1,6 @@
 // The constants, and whether they give the jump that was asked for.
 import ../rules/report
+import ../rules/tuning
 import ../rules/wording
 import ../workbench
 
@@ -82,7 +83,9 @@ view RaisedTopFallSpeed() {
 
   if top != workbench.textbook.top_fall_speed {
     <p class="note raised-speed">
-      "To land on time, the top fall speed is {wording.thousandths(top)} tiles/s. You asked for {asked}, which is too slow at any gravity. To keep it, try a longer or a lower jump."
+      "To land on time with a margin of {wording.thousandths(tuning.margin)} tiles, the top fall speed is {wording.thousandths(top)} tiles/s. You asked for {asked}, which is too slow for that at any falling gravity. To keep it, try "
+      if workbench.does_even_fall_keep_top_speed() { "a smaller Faster fall, or " }
+      "a longer or a lower jump."
     </p>
   }
 }

@@ -1,4 +1,4 @@
-import test_tabs { BrowserTab, css, open_tab, wait }
+import test_tabs { BoundingBox, BrowserTab, css, open_tab, wait }
 import ../steps { enter, text_of }
 
 with test_tabs
@@ -91,4 +91,38 @@ test "the offers fit a phone, and nothing below them moves as they arrive" {
   expect offers(tab).size == 3 and tab.bounding_box(css(".shortfall")).height == waiting
   expect not tab.overflows_horizontally(css("html"))
   expect not tab.overflows_horizontally(css(".offers"))
+}
+
+// Layout is in fractions of a pixel, so an edge can be a hair off.
+fn is_inside(inner: BoundingBox, outer: BoundingBox) -> Bool {
+  inner.x > outer.x - 0.1
+    and inner.y > outer.y - 0.1
+    and inner.x + inner.width < outer.x + outer.width + 0.1
+    and inner.y + inner.height < outer.y + outer.height + 0.1
+}
+
+// Each of three offers has its words inside it, and is inside the box and clear of the others.
+fn expect_offers_fit(tab: BrowserTab) {
+  buttons = tab.bounding_boxes(css(".offers button"))
+  words = tab.bounding_boxes(css(".offers button > *"))
+  box = tab.bounding_box(css(".shortfall"))
+  expect buttons.size == 3 and words.size == 6
+  for i, button in buttons {
+    expect is_inside(button, box) and buttons.count(other => other.overlaps(button)) == 1
+    expect is_inside(words[2 * i], button) and is_inside(words[2 * i + 1], button)
+  }
+
+  expect not tab.overflows_horizontally(css("html"))
+}
+
+test "three offers are whole on the narrowest phones" {
+  tab = open_tab("/?jump=gap~5.7~window~200")
+  tab.resize(each(320, 344, 360), 740)
+  wait(1s)
+  expect offers(tab) == [
+    "Gap width 4.4 gives 12 frames",
+    "Ledge height -2.3 gives 12 frames",
+    "Coyote time 11 gives 12 frames",
+  ]
+  expect_offers_fit(tab)
 }

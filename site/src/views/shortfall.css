@@ -1,4 +1,5 @@
 .shortfall {
+  container-type: inline-size;
   display: flex;
   flex-wrap: wrap;
   align-items: center;
@@ -20,7 +21,7 @@ small { color: var(--good); font-size: 0.78rem }
 }
 
 @media (width < 75rem) {
-  .offers { min-height: 2.9rem }
+  .offers { flex-wrap: wrap; min-height: 2.9rem }
 
   button {
     flex-direction: column;
@@ -33,4 +34,10 @@ small { color: var(--good); font-size: 0.78rem }
     line-height: 1.25;
     white-space: normal;
   }
+}
+
+/* The longest three wouldn't fit side by side, so each has a line. */
+@container (width < 22rem) {
+  .offers { flex-flow: column; align-items: stretch; min-height: 7.4rem }
+  button { flex-direction: row; justify-content: space-between; gap: 0.4rem; min-height: 2.2rem }
 }

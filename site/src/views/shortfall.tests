@@ -132,9 +132,10 @@ test "the longest offers are whole on any screen from 320 up, and move nothing a
   set_time_limit(240s)
   height = each(568, 900)
   tab = open_tab("/?jump=frame_rate~240~window~500~duration~1.2~run_speed~15~run_up~15~ledge~-1")
-  for width in List.filled_by(14, i => 320 + 12 * i) + [619, 620, 991, 992, 1199, 1200, 1920] {
+  for width in List.filled_by(14, i => 320 + 8 * i) + [619, 620, 991, 992, 1199, 1200, 1920] {
     tab.resize(width, height)
     enter(tab, "Gap width", "14")
+    wait(1s)
     enter(tab, "Gap width", "13.1")
     waiting = tab.bounding_box(css(".shortfall")).height
     expect offers(tab).size == 0

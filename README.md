@@ -89,7 +89,7 @@ been tried in Chromium.
   no gap will do.
 - **Picking a cell** sets the ledge and the widest gap, and shows that column's jump. No jump keeps the
   one that's shown. Back restores the design, which doesn't include which jump is shown. The cell
-  stays where it was on the screen, whatever comes or goes above it.
+  stays where it was on the screen, whatever comes or goes above it, if the page can scroll.
 - **When the held jump lacks the window,** the page gives both counts, even if the gap needs no jump. It
   offers the nearest Gap width and Ledge height, in tenths, and the nearest Coyote time that would each
   give it the window alone. A tie goes to the smaller value, and an offer gives just the frames that it
@@ -113,6 +113,13 @@ at the top of the jump is only safe if you **keep the hero's vertical speed in a
 comment in the GDScript and the C# says. The page's code treats a speed under a millionth as zero, and
 the 32-bit floats in many engines' vectors can be off by more than that. In those, a textbook jump of
 3 tiles, 0.75 s and a 4× fall strays 0.28 tiles from the page's path.
+
+## Limits
+
+- Frame rate is rounded to a whole number, so 59.94 becomes 60.
+- Links don't keep the code's language or its y direction.
+- A picked cell can move in a window that's taller than the page.
+- High-contrast themes blank the strips. The counts and the verdict can still be read.
 
 ## What's proved
 

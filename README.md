@@ -93,8 +93,8 @@ been tried in Chromium.
 - **When the held jump lacks the window,** the page gives both counts, even if the gap needs no jump. It
   offers the nearest Gap width and Ledge height, in tenths, and the nearest Coyote time that would each
   give it the window alone. A tie goes to the smaller value, and an offer gives just the frames that it
-  names. A setting with no such value is left out, and if all three are, the page says so. They
-  fit any screen from 320 pixels up, with a line each on a narrow one.
+  names. A setting with no such value is left out, and if all three are, the page says so.
+  The offers fit any screen from 320 pixels up, with a line each on a narrow one.
 - **Old figures are never shown.** The table and the offers follow a moment after a change, and until
   then they can't be read, picked or copied.
 - **Try it yourself and Replay show every frame** on a screen that refreshes evenly at the Frame rate or

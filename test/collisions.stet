@@ -32,7 +32,12 @@ fn game_window(design: Design, code: Str, end: Int) -> List<Int> {
     "hero.x"
   }
 
-  is_drop_in_time = code.contains("That first step of the drop is")
+  is_off_ledge = if code.contains("That first step of the drop is") {
+    "!isOverNear(hero.x)"
+  } else {
+    "!isOnNear"
+  }
+
   game = """
     {code}
     const [near, gap, top] = [{design.number(:run_up)}, {design.number(:gap)}, {design.number(:ledge)}];
@@ -56,7 +61,7 @@ fn game_window(design: Design, code: Str, end: Int) -> List<Int> {
         if (isOnNear && hasJumped) return false;
         if (isOnNear) hero.y = hero.vy = 0;
         if (isOverFar(hero.x) && Math.min(before.y, hero.y) < top - hair) return false;
-        if ({if is_drop_in_time { "!isOverNear(hero.x)" } else { "!isOnNear" }}) framesOff++;
+        if ({is_off_ledge}) framesOff++;
       }
       return false;
     }

@@ -90,8 +90,8 @@ fn step_function(design: Design, physics: Physics, target: Target) -> List<Text>
   lines
 }
 
-// A plain box test would drop the hero a step sooner than the page does. A game that took the
-// ground that's found this way as leave to jump would allow a jump a step later.
+// A plain box test would drop the hero a step sooner than the page does. The last line is there
+// because the hero has ground on the step that takes it off the ledge, but can't then jump from it.
 fn collision_advice(design: Design) -> List<Text> {
   for_a_jump = if design.coyote > 0 {
     "also the first of coyote time"

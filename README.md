@@ -119,6 +119,7 @@ the 32-bit floats in many engines' vectors can be off by more than that. In thos
 - Frame rate is rounded to a whole number, so 59.94 becomes 60.
 - Links don't keep the code's language or its y direction.
 - A picked cell can move in a window that's taller than the page.
+- On a phone, a scroll that starts on a slider can change that setting.
 - High-contrast themes blank the strips. The counts and the verdict can still be read.
 
 ## What's proved

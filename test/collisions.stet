@@ -4,7 +4,7 @@ import exec
 import random
 import /site/src/rules/design { Design, Setting, off }
 import /site/src/rules/link
-import /site/src/rules/motion { Order, Physics }
+import /site/src/rules/motion { Order }
 import /site/src/rules/run { Level }
 import /site/src/rules/snippet { Target }
 import /site/src/rules/takeoffs
@@ -13,13 +13,9 @@ import /site/src/rules/tuning
 // Stands in a list of takeoffs for a run with no jump.
 const no_jump = -1
 
-fn selected(design: Design) -> Physics {
-  if design.is_corrected { tuning.corrected(design) } else { tuning.textbook(design) }
-}
-
 fn copied_code(design: Design) -> Text {
   target = Target { language: :javascript, is_y_down: false }
-  snippet.write(design.changed(:tile_size, 1), selected(design), target)
+  snippet.write(design.changed(:tile_size, 1), tuning.selected(design), target)
 }
 
 // Which of the takeoffs before `end` get across in a game that's made from this code. Where the
@@ -74,7 +70,7 @@ fn game_window(design: Design, code: Str, end: Int) -> List<Int> {
 }
 
 fn agrees(design: Design) -> Bool {
-  level = Level(design, selected(design))
+  level = Level(design, tuning.selected(design))
   outcomes = takeoffs.outcomes(level, :held)
   var expected = takeoffs.window(outcomes)
 

@@ -61,7 +61,7 @@ fn path(physics: Physics, press: Press) -> List<Int> {
 }
 
 fn agrees(design: Design, target: Target, press: Press) -> Bool {
-  physics = if design.is_corrected { tuning.corrected(design) } else { tuning.textbook(design) }
+  physics = tuning.selected(design)
   heights = path(physics, press)
   pixels = design.number(:tile_size)
   var expected =
@@ -79,7 +79,7 @@ fn agrees(design: Design, target: Target, press: Press) -> Bool {
 // How many tiles a held jump strays from the page's path before it lands, if the hero holds these
 // fields in 32-bit floats.
 fn stray(design: Design, narrow_fields: [Str]) -> F64 {
-  physics = if design.is_corrected { tuning.corrected(design) } else { tuning.textbook(design) }
+  physics = tuning.selected(design)
   arc = physics.arc(:held)
   code = """
     {snippet.write(design, physics, Target { language: :javascript, is_y_down: false })}

@@ -1,5 +1,5 @@
 // Steps that the page tests share.
-import test_tabs { BrowserTab, css, open_tab }
+import test_tabs { BrowserTab, css, open_tab, wait }
 
 pub fn enter(tab: BrowserTab, label: Str, text: Str) {
   tab.type(label, text)
@@ -7,6 +7,26 @@ pub fn enter(tab: BrowserTab, label: Str, text: Str) {
 }
 
 pub fn text_of(tab: BrowserTab, selector: Str) -> Text { tab.texts(css(selector)).join(" | ") }
+
+pub fn gap_and_ledge(tab: BrowserTab) -> (Text, Text) {
+  (tab.value("Gap width"), tab.value("Ledge height"))
+}
+
+// Opens a design, and waits for its reach table and its offers.
+pub fn open_settled(settings: Str) -> BrowserTab {
+  tab = open_tab("/?jump={settings}")
+  wait(1s)
+  tab
+}
+
+// Presses Copy link, and opens what it copied in another tab.
+pub fn open_copied_link(tab: BrowserTab) -> BrowserTab {
+  tab.click("Copy link")
+  copied = tab.copied() else panic("nothing was copied")
+  expect copied.starts_with("http")
+  (_, query) = copied.cut('?')
+  open_tab("/?{query else panic("{copied} has no design")}")
+}
 
 // Opens a design that's small enough to work by hand. Launch speed is 20 tiles/s and gravity is
 // 100 tiles/s², which at 20 fps is a tile a frame, less a quarter of a tile in each frame.
@@ -22,6 +42,9 @@ pub fn open_small_design() -> BrowserTab {
 }
 
 // Every number in an attribute, such as a path or a transform.
+//
+// A path draws a dot as "M x y h0", and a good takeoff's tick as "M x y v9". Those strokes' lengths
+// are left out, so that the numbers pair up as points.
 pub fn numbers_in(tab: BrowserTab, selector: Str, attribute: Str) -> List<F64> {
   text = tab.attribute(css(selector), attribute) else panic("{selector} has no {attribute}")
   var spaced = ""

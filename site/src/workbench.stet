@@ -26,6 +26,8 @@ var chosen_takeoff: Int? = none
 
 pub live textbook = tuning.textbook(@design)
 pub live corrected = tuning.corrected(@design)
+
+// This is tuning.selected, without working either set out again.
 pub live physics = if @design.is_corrected { @corrected } else { @textbook }
 pub live held_arc = @physics.arc(:held)
 pub live level = Level(@design, @physics)

@@ -1,5 +1,5 @@
 import ./link
-import ./samples { Sample, selected }
+import ./samples { Sample }
 import ./takeoffs
 import ./tuning
 import ./wording
@@ -30,7 +30,7 @@ test "a tie goes to the smaller value" {
 
 // The held strip's count, with the constants that the page would work out afresh.
 fn held_frames(design: Design) -> Int {
-  takeoffs.window(takeoffs.outcomes(Level(design, selected(design)), :held)).size
+  takeoffs.window(takeoffs.outcomes(Level(design, tuning.selected(design)), :held)).size
 }
 
 test "the offers match playing every value, nearest first" (sample: Sample) {
@@ -53,5 +53,5 @@ test "the offers match playing every value, nearest first" (sample: Sample) {
     }
   }
 
-  expect find(design, selected(design)) == expected
+  expect find(design, tuning.selected(design)) == expected
 }

@@ -1,10 +1,11 @@
 import ./link
-import ./samples { Sample, selected }
+import ./samples { Sample }
 import ./takeoffs
+import ./tuning
 
 fn row_text(settings: Str, ledge: Int) -> Text {
   design = link.read(settings)
-  row(design, selected(design), ledge).cells.map(cell_text).join(", ")
+  row(design, tuning.selected(design), ledge).cells.map(cell_text).join(", ")
 }
 
 test "the default design's reach, with either set of constants" {
@@ -71,7 +72,7 @@ test "a row agrees with the strips, at every gap from just short of its stretch"
 
   // Playing every takeoff at every gap is only quick enough at a low frame rate.
   design = sample.design().changed(:frame_rate, 20 + sample.design().frame_rate % 11)
-  physics = selected(design)
+  physics = tuning.selected(design)
   for i, found in row(design, physics, design.ledge).cells {
     for gap in max(50, (found?.narrowest else 50) - 10)..=2000 by 10 {
       is_within = found is some(span) and span.narrowest <= gap <= span.widest

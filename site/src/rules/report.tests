@@ -65,7 +65,7 @@ test "a ledge that's called too high is landed on at no gap width, held or tappe
   var design = sample.design()
   if is_tap_high { design.set(:tap_height, 99) }
   design.set(:frame_rate, 20 + design.frame_rate % 41)
-  physics = if design.is_corrected { tuning.corrected(design) } else { tuning.textbook(design) }
+  physics = tuning.selected(design)
   second_highest = physics.arc(:held).heights.sorted().reversed()[1]
   ledge = second_highest / physics.ticks(10) + 1
   if not Setting.ledge.allows(ledge) { return }

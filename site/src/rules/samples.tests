@@ -1,7 +1,6 @@
 // Designs for the tests of the rules.
 import ./design { Design, Setting, off }
-import ./motion { Order, Physics }
-import ./tuning
+import ./motion { Order }
 
 pub fn design_with(changes: [(Setting, Int)]) -> Design {
   var design = Design()
@@ -33,9 +32,4 @@ pub fn Sample.design(self) -> Design {
   design.set_corrected(@is_corrected)
   design.set_full_footing(@needs_full_footing)
   design
-}
-
-// The constants that a design has selected.
-pub fn selected(design: Design) -> Physics {
-  if design.is_corrected { tuning.corrected(design) } else { tuning.textbook(design) }
 }

@@ -104,8 +104,7 @@ fn model_clears(level: Level, takeoff: Int, press: Press) -> Bool {
 }
 
 fn expect_model_agrees(design: Design) {
-  physics = if design.is_corrected { tuning.corrected(design) } else { tuning.textbook(design) }
-  level = Level(design, physics)
+  level = Level(design, tuning.selected(design))
   frames_on_ledge = (level.course.near_edge + level.course.hero_width).ceil_div(level.stride)
   for press in [Press.held, design.tap()] {
     var expected = List<Int>()
@@ -140,7 +139,7 @@ test "at a tap height of 100%, a press of any length has the held jump's arc and
   set_time_limit(120s)
   var design = sample.design()
   design.set(:tap_height, 100)
-  physics = if design.is_corrected { tuning.corrected(design) } else { tuning.textbook(design) }
+  physics = tuning.selected(design)
   (level, press) = (Level(design, physics), Press.tapped(1 + Int(length) % design.air_frames()))
   expect physics.arc(press) == physics.arc(:held)
   expect outcomes(level, press) == outcomes(level, :held)

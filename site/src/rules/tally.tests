@@ -1,7 +1,7 @@
 import ./design { Design }
 import ./link
 import ./motion { Order }
-import ./samples { Sample, selected }
+import ./samples { Sample }
 import ./takeoffs
 import ./tuning
 
@@ -16,7 +16,7 @@ fn expect_same_as_playing(design: Design, physics: Physics) {
 
 test "the count is what playing every takeoff gives, for any design" (sample: Sample) {
   set_time_limit(120s)
-  expect_same_as_playing(sample.design(), selected(sample.design()))
+  expect_same_as_playing(sample.design(), tuning.selected(sample.design()))
 }
 
 // This jump's heights are quarters of a tile, and its strides are halves, so it has many ties.

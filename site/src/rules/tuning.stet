@@ -92,6 +92,11 @@ pub fn corrected(design: Design) -> Physics {
   physics
 }
 
+// The constants that a design has selected.
+pub fn selected(design: Design) -> Physics {
+  if design.is_corrected { corrected(design) } else { textbook(design) }
+}
+
 // The wanted window changes no constant. Nor does picking a cell or taking an offer, so what they
 // promise with the present constants is what the page then shows.
 pub proof fn keeps_constants(design: Design, setting: Setting, value: Int) {

@@ -59,7 +59,7 @@ test "the page shows what the proved rules give for each preset, with either set
       design.set(:ledge, 0)
       tab.visit("/?jump={link.write(design)}")
 
-      physics = if is_corrected { tuning.corrected(design) } else { tuning.textbook(design) }
+      physics = tuning.selected(design)
       for (kind, press) in [("held", Press.held), ("tapped", design.tap())] {
         outcomes = takeoffs.outcomes(Level(design, physics), press)
         expect cells(tab, kind).join(" ") == outcomes.map(it => it.name).join(" ")

@@ -1,5 +1,5 @@
 import test_tabs { BrowserTab, css, open_tab, wait }
-import ../steps { numbers_in, open_small_design, stage_points, text_of }
+import ../steps { gap_and_ledge, numbers_in, open_small_design, stage_points, text_of }
 
 with test_tabs
 
@@ -18,10 +18,6 @@ fn hold_grip(tab: BrowserTab) -> (F64, F64, F64) {
   (x, y, tile)
 }
 
-fn gap_and_ledge(tab: BrowserTab) -> (Text, Text) {
-  (tab.value("Gap width"), tab.value("Ledge height"))
-}
-
 test "dragging the grip moves the ledge by as many tiles, until it's let go" {
   tab = open_small_design()
   (x, y, tile) = hold_grip(tab)
@@ -29,7 +25,7 @@ test "dragging the grip moves the ledge by as many tiles, until it's let go" {
   tab.point_at(css(".picture"), x + 2.25 * tile, y + 1.5 * tile)
   tab.pointer_up()
   tab.hover(css(".grip"))
-  expect tab.value("Gap width") == "4" and tab.value("Ledge height") == "-0.5"
+  expect gap_and_ledge(tab) == ("4", "-0.5")
   expect stage_points(tab, ".far", "transform")[0] == (4.0, -0.5)
 }
 
@@ -66,7 +62,7 @@ test "a drag that the browser cancels puts the ledge back" {
   tab.finger_move(css(".picture"), x + 1.25 * tile, y)
   expect tab.value("Gap width") == "3"
   tab.cancel_touch()
-  expect tab.value("Gap width") == "1.75" and tab.value("Ledge height") == "1"
+  expect gap_and_ledge(tab) == ("1.75", "1")
 }
 
 // On the way up the verdict changes its length, and the too-high sentence appears.

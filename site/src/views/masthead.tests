@@ -1,6 +1,6 @@
 import test_tabs { BrowserTab, css, open_tab, role, wait }
 import ../rules/presets { Preset }
-import ../steps { enter, text_of }
+import ../steps { enter, open_copied_link, text_of }
 
 with test_tabs
 
@@ -18,10 +18,7 @@ test "a design survives a reload" {
 test "a copied link has even the change that was just made" {
   tab = open_tab("/")
   enter(tab, "Gap width", "5.5")
-  tab.click("Copy link")
-  (_, query) = (tab.copied() else "").cut('?')
-  expect (tab.copied() else "").starts_with("http")
-  expect open_tab("/?{query else ""}").value("Gap width") == "5.5"
+  expect open_copied_link(tab).value("Gap width") == "5.5"
 }
 
 test "a preset keeps the update order, and can be undone" {
@@ -122,9 +119,7 @@ test "going Back to a damaged link gives its notice again" {
 test "the wanted window survives a copied link and a preset" {
   tab = open_tab("/")
   enter(tab, "Wanted window", "110")
-  tab.click("Copy link")
-  (_, query) = (tab.copied() else "").cut('?')
-  expect open_tab("/?{query else ""}").value("Wanted window") == "110"
+  expect open_copied_link(tab).value("Wanted window") == "110"
   tab.click("Snappy")
   expect tab.value("Wanted window") == "110" and tab.attribute("Snappy", "aria-pressed") == "true"
 }
@@ -140,9 +135,7 @@ test "a link from before there was a wanted window opens with 100 ms, and no not
 test "the top fall speed survives a copied link, a preset turns it off, and Back restores it" {
   tab = open_tab("/")
   enter(tab, "Top fall speed", "12.5")
-  tab.click("Copy link")
-  (_, query) = (tab.copied() else "").cut('?')
-  expect open_tab("/?{query else ""}").value("Top fall speed") == "12.5"
+  expect open_copied_link(tab).value("Top fall speed") == "12.5"
   tab.click(each(Preset.all).label)
   expect tab.value("Top fall speed") == "off"
   tab.back()

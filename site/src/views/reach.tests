@@ -1,20 +1,10 @@
-import test_tabs { BrowserTab, css, open_tab, wait }
-import ../steps { enter, text_of }
+import test_tabs { BrowserTab, css, wait }
+import ../steps { enter, gap_and_ledge, open_settled, text_of }
 
 with test_tabs
 
-fn open_settled(settings: Str) -> BrowserTab {
-  tab = open_tab("/?jump={settings}")
-  wait(1s)
-  tab
-}
-
 fn rows(tab: BrowserTab) -> List<Text> {
   tab.texts(css(".reach tbody td")).chunks(5).map(cells => cells.join(", "))
-}
-
-fn ledge_and_gap(tab: BrowserTab) -> (Text, Text) {
-  (tab.value("Ledge height"), tab.value("Gap width"))
 }
 
 test "the table has a row for each whole height, and marks the present one" {
@@ -60,7 +50,7 @@ test "the page's limit reads 20+, in the copy too, and is explained once while i
   tab.click("Copy table")
   expect (tab.copied() else "").ends_with("\n-6\t9.9\t12.9\t19.6\t20+\n")
   tab.click("At the limit, ledge height -6: 20+")
-  expect ledge_and_gap(tab) == ("-6", "20") and rows(tab).count(it => it.ends_with("20+")) > 1
+  expect gap_and_ledge(tab) == ("20", "-6") and rows(tab).count(it => it.ends_with("20+")) > 1
   expect text_of(tab, ".page-limit")
     == "20+ means at least 20 tiles, which is the widest gap that this page tries."
   enter(tab, "Run speed", "7")
@@ -92,9 +82,9 @@ test "moving the ledge keeps the figures, and only a new row has to wait" {
 test "picking a cell sets the gap and shows its jump, and Back undoes that" {
   tab = open_settled("corrected")
   tab.click("Tapped, ledge height 1: 2.2")
-  expect ledge_and_gap(tab) == ("1", "2.2") and text_of(tab, ".tapped.shown .size b") == "6 frames"
+  expect gap_and_ledge(tab) == ("2.2", "1") and text_of(tab, ".tapped.shown .size b") == "6 frames"
   tab.back()
-  expect ledge_and_gap(tab) == ("1", "4")
+  expect gap_and_ledge(tab) == ("4", "1")
   tab.forward()
   enter(tab, "Gap width", "2.3")
   expect text_of(tab, ".tapped.shown .size b") == "5 frames"
@@ -103,15 +93,15 @@ test "picking a cell sets the gap and shows its jump, and Back undoes that" {
 test "a cell can be picked by keyboard, and No jump keeps the jump that's shown" {
   tab = open_settled("corrected~run_up~1")
   for (cell, place, shown) in [
-    ("Tapped, ledge height 1: 2.2", ("1", "2.2"), "Tapped"),
-    ("No jump, ledge height -2: 2.6", ("-2", "2.6"), "Tapped"),
-    ("Held, ledge height 2: 1 to 4.7", ("2", "4.7"), "Held"),
-    ("No jump, ledge height -2: 2.6", ("-2", "2.6"), "Held"),
-    ("Tapped, ledge height 1: 2.2", ("1", "2.2"), "Tapped"),
-    ("At the limit, ledge height 3: 2.2 to 4", ("3", "4"), "Held"),
+    ("Tapped, ledge height 1: 2.2", ("2.2", "1"), "Tapped"),
+    ("No jump, ledge height -2: 2.6", ("2.6", "-2"), "Tapped"),
+    ("Held, ledge height 2: 1 to 4.7", ("4.7", "2"), "Held"),
+    ("No jump, ledge height -2: 2.6", ("2.6", "-2"), "Held"),
+    ("Tapped, ledge height 1: 2.2", ("2.2", "1"), "Tapped"),
+    ("At the limit, ledge height 3: 2.2 to 4", ("4", "3"), "Held"),
   ] {
     tab.press_in(cell, "enter")
-    expect ledge_and_gap(tab) == place and text_of(tab, ".shown button") == shown
+    expect gap_and_ledge(tab) == place and text_of(tab, ".shown button") == shown
     expect tab.is_focused(cell)
   }
 }
@@ -138,9 +128,9 @@ test "a picked cell stays where it was as the offers come and go, however far th
   tab.scroll_by(css("h1"), 0.0, tab.bounding_box(limit).y - each(250.0, 450.0, 720.0))
   wait(1s)
   expect_pick_holds_still(tab, limit)
-  expect ledge_and_gap(tab) == ("0", "6.1") and tab.count(css(".offers button")) > 0
+  expect gap_and_ledge(tab) == ("6.1", "0") and tab.count(css(".offers button")) > 0
   expect_pick_holds_still(tab, "Held, ledge height 0: 5.6")
-  expect ledge_and_gap(tab) == ("0", "5.6") and tab.count(css(".shortfall")) == 0
+  expect gap_and_ledge(tab) == ("5.6", "0") and tab.count(css(".shortfall")) == 0
 }
 
 test "a picked cell stays where it was when a row above it goes, even at the top of a tall window" {

@@ -1,5 +1,5 @@
 import test_tabs { BrowserTab, css, open_tab, wait }
-import ../steps { enter, numbers_in, text_of }
+import ../steps { enter, numbers_in, open_settled, text_of }
 
 with test_tabs
 
@@ -18,8 +18,7 @@ fn points(tab: BrowserTab, selector: Str) -> List<(F64, F64)> {
 }
 
 test "each column's reach is drawn on the grid, with a bar over each stretch" {
-  tab = open_tab("/?jump=corrected")
-  wait(1s)
+  tab = open_settled("corrected")
   expect points(tab, ".ends.no_jump")[0] == (0.8, 0.0)
   expect points(tab, ".ends.tapped")[..2] == [(2.2, 1.0), (2.9, 0.0)]
   expect points(tab, ".ends.held")[..3] == [(4.6, 2.0), (5.2, 1.0), (5.6, 0.0)]

@@ -12,7 +12,7 @@ test "the whole hero is in the picture on every frame of every attempt" (
   set_time_limit(120s)
   var design = sample.design()
   design.set(:frame_rate, frame_rate)
-  physics = if design.is_corrected { tuning.corrected(design) } else { tuning.textbook(design) }
+  physics = tuning.selected(design)
   level = Level(design, physics)
   outcomes = takeoffs.outcomes(level, :held)
   shown = bounds(design, level, outcomes)

@@ -1,25 +1,19 @@
 import test_tabs { BoundingBox, BrowserTab, css, open_tab, wait }
-import ../steps { enter, text_of }
+import ../steps { enter, open_settled, text_of }
 
 with test_tabs
-
-fn open_corrected(settings: Str) -> BrowserTab {
-  tab = open_tab("/?jump={settings}~corrected")
-  wait(1s)
-  tab
-}
 
 fn offers(tab: BrowserTab) -> List<Text> { tab.texts(css(".offers button")) }
 
 test "nothing is said or offered while the held jump has the window, even by a frame" {
-  tab = open_corrected(each("gap~4", "gap~5.2"))
+  tab = open_settled(each("corrected~gap~4", "corrected~gap~5.2"))
   expect tab.count(css(".shortfall")) == 0
   enter(tab, "Gap width", "5.3")
   expect text_of(tab, ".shortfall > p") == "The held jump has 5 frames of the 6 wanted."
 }
 
 test "taking an offer gives the frames that it named and removes them all, and Back undoes it" {
-  tab = open_corrected("gap~5.5")
+  tab = open_settled("corrected~gap~5.5")
   expect text_of(tab, ".gap header + .shortfall > p")
     == "The held jump has 3 frames of the 6 wanted."
   before = offers(tab)
@@ -40,25 +34,24 @@ test "taking an offer gives the frames that it named and removes them all, and B
 }
 
 test "a setting where no value works is left out" {
-  expect offers(open_corrected("gap~6.5"))
+  expect offers(open_settled("corrected~gap~6.5"))
     == ["Gap width 5.2 gives 6 frames", "Ledge height -2.5 gives 6 frames"]
 }
 
 test "the offers go by the top fall speed" {
-  tab = open_tab("/?jump=top_fall_speed~12~gap~9.5~ledge~-6")
-  wait(1s)
+  tab = open_settled("top_fall_speed~12~gap~9.5~ledge~-6")
   expect text_of(tab, ".shortfall > p") == "The held jump has 3 frames of the 6 wanted."
   expect offers(tab) == ["Gap width 9.2 gives 6 frames", "Coyote time 3 gives 6 frames"]
 }
 
 test "a gap that's too narrow is offered a wider one" {
-  tab = open_corrected("run_up~1~gap~0.5~ledge~2")
+  tab = open_settled("corrected~run_up~1~gap~0.5~ledge~2")
   expect text_of(tab, ".shortfall > p") == "The held jump has 1 frame of the 6 wanted."
   expect offers(tab) == ["Gap width 1 gives 6 frames", "Ledge height 1.3 gives 6 frames"]
 }
 
 test "a ledge that's too high is offered a lower one, unless that alone won't do" {
-  tab = open_corrected("ledge~4")
+  tab = open_settled("corrected~ledge~4")
   expect text_of(tab, ".too-high")
     .starts_with("The ledge is too high for this jump at any gap width.")
   expect offers(tab) == ["Ledge height 2.7 gives 6 frames"]
@@ -69,7 +62,7 @@ test "a ledge that's too high is offered a lower one, unless that alone won't do
 }
 
 test "old offers go at once, and so does the news that there are none" {
-  tab = open_corrected(each("gap~5.5", "gap~20~ledge~4"))
+  tab = open_settled(each("corrected~gap~5.5", "corrected~gap~20~ledge~4"))
   match each("Gap width", "Wanted window", "") {
     "" => tab.click("Textbook")
     field => enter(tab, field, if field == "Gap width" { "6" } else { "200" })
@@ -81,7 +74,7 @@ test "old offers go at once, and so does the news that there are none" {
 }
 
 test "the offers fit a phone, and nothing below them moves as they arrive" {
-  tab = open_corrected("gap~5.4")
+  tab = open_settled("corrected~gap~5.4")
   tab.resize(each(360, 800, 1280, 1366, 1920), 900)
   wait(1s)
   enter(tab, "Gap width", "5.5")

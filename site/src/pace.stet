@@ -41,9 +41,3 @@ pub fn Pace.frames_due(edit self, now_ms: F64, frame_rate: Int, is_slow: Bool) -
 }
 
 fn whole(frames: F64) -> Int { frames.floor().to_int_clamped(0) }
-
-test "parts of a frame carry over, and a long gap doesn't skip the jump" {
-  var pace = Pace(0.0)
-  expect pace.frames_due(25.0, 30, false) == 0 and pace.frames_due(50.0, 30, false) == 1
-  expect pace.frames_due(9000.0, 30, false) == 3
-}

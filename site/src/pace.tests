@@ -3,6 +3,12 @@ import ./rules/run { Level }
 import ./rules/tuning
 import ./rules/turn { Turn }
 
+test "parts of a frame carry over, and a long gap doesn't skip the jump" {
+  var pace = Pace(0.0)
+  expect pace.frames_due(25.0, 30, false) == 0 and pace.frames_due(50.0, 30, false) == 1
+  expect pace.frames_due(9000.0, 30, false) == 3
+}
+
 // A screen that refreshes evenly, in a browser that rounds its times down to so many milliseconds.
 data Screen { hertz: F64, rounding_ms: F64, start_ms: F64 }
 

@@ -8,6 +8,11 @@ pub fn enter(tab: BrowserTab, label: Str, text: Str) {
 
 pub fn text_of(tab: BrowserTab, selector: Str) -> Text { tab.texts(css(selector)).join(" | ") }
 
+pub fn constants_shown(tab: BrowserTab) -> List<Text> { tab.texts(css(".constants dd b")) }
+
+// The sentence under the constants, on what the held jump really does.
+pub fn accuracy_shown(tab: BrowserTab) -> Text { tab.texts(css(".accuracy span")).join("") }
+
 pub fn gap_and_ledge(tab: BrowserTab) -> (Text, Text) {
   (tab.value("Gap width"), tab.value("Ledge height"))
 }

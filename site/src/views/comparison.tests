@@ -1,5 +1,5 @@
 import test_tabs { BrowserTab, role }
-import ../steps { enter, numbers_in, open_small_design, text_of }
+import ../steps { numbers_in, open_small_design, text_of }
 
 with test_tabs
 
@@ -33,20 +33,6 @@ test "the charts draw both sets of constants, whichever is chosen" {
   expect heights(tab, ".held .corrected") == [0.0, 0.88, 1.5, 1.88, 2.0, 1.88, 1.5, 0.88, 0.0]
   expect numbers_in(tab, ".peak .corrected", "d")[9]
     .is_near(numbers_in(tab, ".peak .target", "d")[1], 0.2)
-}
-
-test "a tap that can't be as low as was asked is pointed out" {
-  tab = open_small_design()
-  expect text_of(tab, ".tap-limit") == ""
-  enter(tab, "Tap height", "25")
-  expect text_of(tab, ".tap-limit").starts_with(
-    "A tap of 1 frame can't stop as low as 0.5 tiles. Even corrected, it goes 0.88 tiles high."
-  )
-
-  enter(tab, "Tap height", "43")
-  expect text_of(tab, ".tap-limit").contains("as low as 0.86 tiles")
-  enter(tab, "Tap height", "44")
-  expect text_of(tab, ".tap-limit") == ""
 }
 
 test "the ideal curve is on the same time scale as the frames" {

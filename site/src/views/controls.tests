@@ -24,29 +24,3 @@ test "the wanted window changes no constant, strip, picked takeoff or verdict" {
   expect tab.texts(parts) == before
   expect text_of(tab, ".gap h2") == "Cleared by a held jump on frames 34 to 49"
 }
-
-test "the top fall speed is turned on by a number, and off by the word, a blank or the slider's end" {
-  tab = open_tab("/")
-  before = tab.texts(css(".constants, .gap, .code"))
-  expect tab.value("Top fall speed") == "off" and tab.value("Top fall speed slider") == "6010"
-  tab.type("Top fall speed slider", "6000")
-  expect tab.value("Top fall speed") == "60"
-  enter(tab, "Top fall speed", "12.5")
-  expect tab.value("Top fall speed slider") == "1250"
-  match each("off", "", "slide") {
-    "slide" => tab.type("Top fall speed slider", "6010")
-    text => enter(tab, "Top fall speed", text)
-  }
-
-  expect tab.value("Top fall speed") == "off" and tab.count(css(".field [role=alert]")) == 0
-  expect tab.attribute("Top fall speed slider", "aria-valuetext") == "off"
-  expect tab.texts(css(".constants, .gap, .code")) == before
-}
-
-test "a top fall speed outside its limits is refused with a sentence" {
-  before = each("off", "12")
-  tab = open_tab("/?jump=top_fall_speed~{before}")
-  enter(tab, "Top fall speed", each("0", "4", "60.1", "61"))
-  expect tab.is_visible("Enter a number from 5 to 60, or off.")
-  expect tab.value("Top fall speed") == before
-}

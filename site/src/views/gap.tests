@@ -113,6 +113,13 @@ test "the hero's width, its footing and coyote time each change the window" {
   expect text_of(tab, ".gap h2") == "Cleared by a held jump on frames 5 to 7"
 }
 
+test "a top fall speed leaves the hero higher for a jump in coyote time" {
+  tab = open_tab("/?jump=coyote~12~gap~6.7")
+  expect text_of(tab, ".gap h2").starts_with("Not cleared")
+  enter(tab, "Top fall speed", "6")
+  expect text_of(tab, ".gap h2") == "Cleared by a held jump on frames 52 to 61"
+}
+
 test "a hero that lands on both ledges has just the gap's width over the gap" {
   // Its front comes down 0.25 tiles past the far edge, and its back is 1.5 tiles onto the near
   // ledge.

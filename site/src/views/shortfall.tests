@@ -1,4 +1,4 @@
-import test_tabs { BoundingBox, BrowserTab, css, open_tab, wait }
+import test_tabs { BoundingBox, BrowserTab, css, wait }
 import ../steps { enter, open_settled, text_of }
 
 with test_tabs
@@ -73,19 +73,6 @@ test "old offers go at once, and so does the news that there are none" {
   expect text_of(tab, ".offers") != "Looking for what would clear it…"
 }
 
-test "the offers fit a phone, and nothing below them moves as they arrive" {
-  tab = open_settled("corrected~gap~5.4")
-  tab.resize(each(360, 800, 1280, 1366, 1920), 900)
-  wait(1s)
-  enter(tab, "Gap width", "5.5")
-  waiting = tab.bounding_box(css(".shortfall")).height
-  expect offers(tab).size == 0
-  wait(1s)
-  expect offers(tab).size == 3 and tab.bounding_box(css(".shortfall")).height == waiting
-  expect not tab.overflows_horizontally(css("html"))
-  expect not tab.overflows_horizontally(css(".offers"))
-}
-
 // Layout is in fractions of a pixel, so an edge can be a hair off.
 fn is_inside(inner: BoundingBox, outer: BoundingBox) -> Bool {
   inner.x > outer.x - 0.1
@@ -105,39 +92,67 @@ fn expect_offers_fit(tab: BrowserTab) {
     expect is_inside(words[2 * i], button) and is_inside(words[2 * i + 1], button)
   }
 
+  expect not tab.overflows_horizontally(css(".offers"))
   expect not tab.overflows_horizontally(css("html"))
 }
 
-test "three offers are whole on the narrowest phones" {
-  tab = open_tab("/?jump=gap~5.7~window~200")
-  tab.resize(each(320, 344, 360), 740)
-  wait(1s)
-  expect offers(tab) == [
+// A design that has these three offers at this gap, and the screens to try it on.
+data Fitting { settings: Text, gap: Text, offers: List<Text>, widths: List<Int>, height: Int }
+
+const usual_offers = Fitting {
+  settings: "corrected",
+  gap: "5.5",
+  offers: [
+    "Gap width 5.2 gives 6 frames",
+    "Ledge height 0.2 gives 6 frames",
+    "Coyote time 3 gives 6 frames",
+  ],
+  widths: [360, 800, 1280, 1366, 1920],
+  height: 900,
+}
+
+const longer_offers = Fitting {
+  settings: "window~200",
+  gap: "5.7",
+  offers: [
     "Gap width 4.4 gives 12 frames",
     "Ledge height -2.3 gives 12 frames",
     "Coyote time 11 gives 12 frames",
-  ]
-  expect_offers_fit(tab)
+  ],
+  widths: [320, 344, 360],
+  height: 740,
+}
+
+const longest_offers = Fitting {
+  settings: "frame_rate~240~window~500~duration~1.2~run_speed~15~run_up~15~ledge~-1",
+  gap: "13.1",
+  offers: [
+    "Gap width 12.4 gives 120 frames",
+    "Ledge height -1.7 gives 121 frames",
+    "Coyote time 11 gives 120 frames",
+  ],
+  widths: List.filled_by(14, i => 320 + 8 * i) + [619, 620, 991, 992, 1199, 1200, 1920],
+  height: 900,
 }
 
 // A short screen has another layout, which leaves the box less room.
-test "the longest offers are whole on any screen from 320 up, and move nothing as they arrive" {
+const longest_on_short_screen = Fitting { ..longest_offers, height: 568 }
+
+test "three offers are whole on any screen from 320 up, and move nothing as they arrive" {
   set_time_limit(240s)
-  height = each(568, 900)
-  tab = open_tab("/?jump=frame_rate~240~window~500~duration~1.2~run_speed~15~run_up~15~ledge~-1")
-  for width in List.filled_by(14, i => 320 + 8 * i) + [619, 620, 991, 992, 1199, 1200, 1920] {
-    tab.resize(width, height)
+  fitting = each(usual_offers, longer_offers, longest_offers, longest_on_short_screen)
+  tab = open_settled(fitting.settings)
+  for width in fitting.widths {
+    tab.resize(width, fitting.height)
+
+    // Going to another gap and back makes the page look for the offers again.
     enter(tab, "Gap width", "14")
     wait(1s)
-    enter(tab, "Gap width", "13.1")
+    enter(tab, "Gap width", fitting.gap)
     waiting = tab.bounding_box(css(".shortfall")).height
     expect offers(tab).size == 0
     wait(1s)
-    expect offers(tab) == [
-      "Gap width 12.4 gives 120 frames",
-      "Ledge height -1.7 gives 121 frames",
-      "Coyote time 11 gives 120 frames",
-    ]
+    expect offers(tab) == fitting.offers
     expect_offers_fit(tab)
     expect tab.bounding_box(css(".shortfall")).height == waiting
   }

@@ -1,4 +1,4 @@
-import test_tabs { BrowserTab }
+import test_tabs { BrowserTab, open_tab, wait }
 import ../steps { enter, open_small_design }
 
 with test_tabs
@@ -87,4 +87,19 @@ test "the code has the top fall speed in pixels in every language, but only whil
   expect copy_code(tab).contains(" hero.vy = TOP_FALL_SPEED")
   tab.click("y points down")
   expect copy_code(tab).contains(" hero.vy = -TOP_FALL_SPEED")
+}
+
+test "a reload keeps the tile size and the rounded frame rate, but not the language or the axis" {
+  tab = open_tab("/")
+  tab.click("Python")
+  tab.click("y points down")
+  enter(tab, "Tile size", "32")
+  enter(tab, "Frame rate", "59.94")
+  expect tab.value("Frame rate") == "60"
+  expect copy_code(tab).contains("# Lengths are in pixels, 32 to a tile, and y points up.")
+  wait(1s)
+  tab.reload()
+  expect tab.is_visible("jump.js") and tab.is_checked("y points down")
+  expect tab.value("Tile size") == "32" and tab.value("Frame rate") == "60"
+  expect copy_code(tab).contains("// Lengths are in pixels, 32 to a tile, and y points down.")
 }

@@ -176,6 +176,15 @@ test "a smaller Faster fall is suggested just when taking that advice keeps the 
   expect advice_given.size == 2
 }
 
+test "the correction keeps every hundredth of a setting, and a tap's share of it" {
+  jump = "height~2.55~top_fall_speed~12.55~tap_height~35~tap_time~30"
+  tab = open_tab("/?jump={jump}~run_speed~7.25~ledge~0~corrected")
+  expect constants_shown(tab) == ["11.333", "24.275", "48.263", "89.012", "12.550"]
+  expect text_of(tab, ".gap h2") == "Cleared by a held jump on frames 28 to 47"
+  expect text_of(tab, ".comparison tbody tr:nth-of-type(3) td")
+    == "Corrected | 2.55 | 48 | 0.89 | 20"
+}
+
 test "five of the longest constants fit their card at any width" {
   tab = open_tab("/?jump=height~10~duration~0.3~fall~4~frame_rate~240~top_fall_speed~5~corrected")
   for width in [360, 640, 1000] {

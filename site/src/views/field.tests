@@ -1,5 +1,5 @@
 import test_tabs { BrowserTab, css, open_tab, role, wait }
-import ../steps { constants_shown, enter, open_small_design }
+import ../steps { constants_shown, enter, open_small_design, text_of }
 
 with test_tabs
 
@@ -22,6 +22,15 @@ test "an entry that can't be used is explained, and changes nothing" {
   expect constants_shown(tab) == before and tab.value("Jump height") == "3"
   tab.type("Jump height slider", "400")
   expect tab.count(css(".field [role=alert]")) == 0
+}
+
+test "the explanation goes after five seconds" {
+  tab = open_tab("/")
+  enter(tab, "Jump height", "11")
+  wait(4s)
+  expect text_of(tab, ".field [role=alert]") == "Enter a number from 0.5 to 10."
+  wait(2s)
+  expect text_of(tab, ".field [role=alert]") == "" and tab.value("Jump height") == "3"
 }
 
 test "the top fall speed is turned on by a number, and off by the word, a blank or the slider's end" {

@@ -47,6 +47,17 @@ test "a screen that's as fast as the game shows every frame, so a window of one 
   expect text_of(tab, ".score b") == "Landed 1 of 1"
 }
 
+test "the Up arrow and Enter jump too" {
+  tab = open_tab("/")
+  tab.set_frame_rate(60)
+  tab.click("Try it yourself")
+  expect becomes_true(3s, () => frame_shown(tab, 5.0) == 41)
+  tab.key_down(each("up", "enter"))
+  wait(1s)
+  expect text_of(tab, ".caption")
+    .starts_with("You pressed on frame 41: the hero lands on frame 85,")
+}
+
 test "a toehold is a miss when the whole hero has to land" {
   tab = open_small_design()
   tab.click("The whole hero must land on the ledge")
@@ -116,6 +127,23 @@ test "Escape, a change to the level or a choice of takeoff leaves the game" {
   wait(3s)
   expect tab.is_visible("Try it yourself") and tab.count(css(".pad")) == 0
   expect text_of(tab, ".caption").starts_with("Held from frame")
+}
+
+test "the score outlasts the wanted window and the tile size, but not a picked cell" {
+  tab = open_tab("/?jump=corrected~gap~5.2")
+  tab.click("Try it yourself")
+  wait(3s)
+  for (field, text) in [("Wanted window", "90"), ("Tile size", "32")] {
+    enter(tab, field, text)
+    wait(1s)
+    expect text_of(tab, ".score b") == "Landed 0 of 1" and tab.is_visible("Stop playing")
+  }
+
+  // This cell is the present gap, so the level doesn't change.
+  tab.click("Held, ledge height 1: 5.2")
+  expect tab.count(css(".pad")) == 0
+  tab.click("Try it yourself")
+  expect tab.count(css(".pad")) == 1 and text_of(tab, ".score b") == ""
 }
 
 test "slow motion slows the game to a quarter, and Space still jumps" {

@@ -90,6 +90,22 @@ test "picking a takeoff says how it ends" {
   expect tab.attribute(css(".tapped input"), "aria-valuetext") == "Frame 4: Hits the side"
 }
 
+test "a picked takeoff outlasts the switches and the tile size, but not a change to the run" {
+  tab = open_tab("/")
+  tab.type("Held takeoff frame", "36")
+  for switch in ["Corrected", "Averaged"] {
+    tab.click(switch)
+    expect text_of(tab, ".caption b") == "Held from frame 36:"
+  }
+
+  enter(tab, "Tile size", "32")
+  tab.click("Velocity first")
+  expect text_of(tab, ".caption b") == "Held from frame 36:"
+  enter(tab, "Gap width", "5")
+  expect text_of(tab, ".gap h2") == "Cleared by a held jump on frames 42 to 49"
+  expect text_of(tab, ".caption b") == "Held from frame 46:"
+}
+
 test "a gap that's too wide has no window, and shows the last chance to jump" {
   tab = open_small_design()
   tab.type("Held takeoff frame", "2")

@@ -32,6 +32,16 @@ test "a preset keeps the update order, and can be undone" {
   expect tab.value("Jump height") == "7"
 }
 
+test "a preset keeps the tile size, the correction and the footing, and sets its own frame rate" {
+  tab = open_tab("/?jump=tile_size~32~corrected~footing")
+  for (preset, frame_rate) in [("Retro 30 fps", "30"), ("Classic", "60")] {
+    tab.click(preset)
+    expect tab.value("Frame rate") == frame_rate and tab.value("Tile size") == "32"
+    expect tab.attribute("Corrected", "aria-pressed") == "true"
+    expect tab.is_checked("The whole hero must land on the ledge")
+  }
+}
+
 test "every preset's gap can be cleared once it's corrected" {
   tab = open_tab("/")
   tab.click("Corrected")
@@ -77,6 +87,12 @@ test "a short link, no link and a link that the page wrote give no notice" {
   tab.click("Copy link")
   tab.reload()
   expect notice(tab) == "" and tab.value("Ledge height") == "-1.25"
+}
+
+test "a link that gives a setting or an update order twice opens with the last, and no notice" {
+  tab = open_tab("/?jump=gap~3~gap~5~averaged~position_first")
+  expect tab.value("Gap width") == "5" and tab.is_checked("Position first")
+  expect notice(tab) == ""
 }
 
 test "the notice outlasts all that leaves the design alone, until it's dismissed" {

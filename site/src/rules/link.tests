@@ -9,6 +9,11 @@ test "a damaged link keeps what can be read" {
   expect read("height~99~gap~~x~ledge~-1.5~width") == design_with([(:ledge, -150)])
 }
 
+test "a name that stands where a value should be still counts" {
+  design = read("gap~corrected~width~averaged~fall~ledge~2")
+  expect design.is_corrected and design.order == :averaged and design.ledge == 200
+}
+
 // The names of the settings that a damaged link is said to have lost.
 fn lost(text: Str) -> Text? {
   damage(text).map(unread => unread.map(it => it.name).join(" "))

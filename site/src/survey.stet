@@ -2,6 +2,7 @@
 // are kept with the design that they were found for, and only given out while that's the present
 // one.
 import ./game
+import ./history
 import ./rules/design { Design, Setting }
 import ./rules/offers { Offer }
 import ./rules/reach { Column, Row }
@@ -49,7 +50,7 @@ task find_rows {
 pub fn pick(ledge: Int, column: Column) {
   span = row(ledge)?.cell(column) else return
   game.leave()
-  workbench.load(workbench.design.placed(span.widest, ledge))
+  history.load(workbench.design.placed(span.widest, ledge))
   match column {
     :no_jump => return
     :tapped => workbench.choose_jump(:tapped)
@@ -77,5 +78,5 @@ task find_offers {
 // Like a cell, the offer is looked up again.
 pub fn accept(setting: Setting) {
   offer = @offered?.first_where(it => it.setting == setting) else return
-  workbench.load(workbench.design.changed(setting, offer.value))
+  history.load(workbench.design.changed(setting, offer.value))
 }

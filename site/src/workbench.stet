@@ -1,12 +1,9 @@
 // The design that's being edited, the attempt that's being looked at, and all that follows from
 // them.
-import router
-import widgets/toasts
+import ./address
 import ./rules/course { Outcome }
 import ./rules/design { Design, Setting }
-import ./rules/link
 import ./rules/motion { Order, Press }
-import ./rules/report
 import ./rules/run { Level }
 import ./rules/takeoffs { Attempt }
 import ./rules/tuning
@@ -16,11 +13,7 @@ pub table Jump | label: Str {
   tapped       | "Tapped"
 }
 
-// What a damaged link opened as, and the settings that couldn't be read from it.
-data Damage { design: Design, unread: List<Setting> }
-
-pub var design = linked_design()
-var damage = linked_damage()
+pub var design = address.design()
 pub var jump = Jump.held
 var chosen_takeoff: Int? = none
 
@@ -87,57 +80,8 @@ pub fn set_corrected(is_on: Bool) { @design.set_corrected(is_on) }
 
 pub fn set_full_footing(is_on: Bool) { @design.set_full_footing(is_on) }
 
-// The design that's replaced stays in the browser's history, so that Back returns to it.
-pub fn load(another: Design) {
-  if another != @design {
-    update_address()
-    router.step(address(another))
-  }
-
-  show(another)
-}
-
-fn show(another: Design) {
+// This leaves no way back. history.load does.
+pub fn show(another: Design) {
   @design = another
   @chosen_takeoff = none
-}
-
-fn linked_design() -> Design { link.read(router.query("jump") else "") }
-
-fn linked_damage() -> Damage? {
-  Damage { design: linked_design(), unread: try link.damage(router.query("jump") else "") }
-}
-
-fn address(design: Design) -> Href { "?jump={link.write(design)}" }
-
-pub fn update_address() { router.replace(address(@design)) }
-
-task follow_history {
-  restart on router.url
-
-  if router.arrival == :back_forward {
-    show(linked_design())
-    @damage = linked_damage()
-  }
-}
-
-// The toast goes when this restarts, so it lasts until it's dismissed or the design changes.
-task tell_of_damage {
-  restart on @design, @damage
-
-  if @damage is some(found) and found.design == @design {
-    notice = report.damaged_link(found.unread)
-    _ = await toasts.show_with_button(notice, "OK", kind: :warning, duration: 0s)
-  }
-
-  @damage = none
-}
-
-// The address is the only place where a design is kept. Browsers limit how often it may change, so
-// this waits for a slider to come to rest.
-task keep_address {
-  restart on @design
-
-  await sleep(250ms)
-  if @design != linked_design() { update_address() }
 }

@@ -1,6 +1,6 @@
-// What the page says about a jump, about a takeoff window, about one attempt, and about a link.
+// What the page says about a jump, about a takeoff window, and about one attempt.
 import ./course { Outcome }
-import ./design { Design, Setting }
+import ./design { Design }
 import ./flight
 import ./motion { Physics }
 import ./run { Level, Run }
@@ -215,12 +215,4 @@ pub fn advice(pressed_on: Int?, held_window: [Int]) -> Text {
 
   direction = if pressed < nearest { "early" } else { "late" }
   "That's {wording.frames((nearest - pressed).abs())} {direction} for a held jump."
-}
-
-// The notice for a damaged link, given the settings that couldn't be read from it.
-pub fn damaged_link(unread: [Setting]) -> Text {
-  notice = "Part of this link couldn't be read, so this may not be the design that was sent."
-  last = unread.last() else return notice
-  if unread.size == 1 { return "{notice} Check {last.label}." }
-  "{notice} Check {unread[..unread.size - 1].map(it => it.label).join(", ")} and {last.label}."
 }

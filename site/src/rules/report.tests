@@ -1,3 +1,4 @@
+import ./design { Setting }
 import ./samples { Sample, design_with }
 import ./takeoffs { Attempt }
 import ./tuning

@@ -2,6 +2,7 @@
 import browser
 import icons { Icon }
 import widgets/toasts
+import ../history
 import ../rules/presets { Preset }
 import ../workbench
 
@@ -9,19 +10,19 @@ action choose(preset: Preset) {
   overlap if running
 
   before = workbench.design
-  workbench.load(preset.applied_to(before))
+  history.load(preset.applied_to(before))
 
   // There's only something to lose if the design was the developer's own.
   if Preset.all.any(it => it.describes(before)) { return }
   if await toasts.show_with_button("Loaded {preset.label}", "Undo", duration: 6s) {
-    workbench.load(before)
+    history.load(before)
   }
 }
 
 action copy_link() {
   skip if running
 
-  workbench.update_address()
+  history.save()
   if await Clipboard.write(window.location.href) {
     toasts.show("Link copied", kind: :success)
   } else {

@@ -49,15 +49,6 @@ pub fn outcomes(kind: Jump) -> List<Outcome> {
 
 pub fn window(kind: Jump) -> List<Int> { takeoffs.window(outcomes(kind)) }
 
-pub fn does_correction_clear() -> Bool {
-  not @design.is_corrected and takeoffs.outcomes(Level(@design, @corrected), :held).has(:cleared)
-}
-
-// Whether the correction would leave the top fall speed as it was set, if Faster fall were 1.
-pub fn does_even_fall_keep_top_speed() -> Bool {
-  tuning.corrected(@design.changed(:fall, 100)).top_fall_speed == @textbook.top_fall_speed
-}
-
 fn middle(frames: [Int]) -> Int? { frames.get(frames.size / 2) }
 
 pub fn choose_jump(kind: Jump) { @jump = kind }

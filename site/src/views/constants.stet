@@ -1,5 +1,5 @@
 // The constants, and whether they give the jump that was asked for.
-import ../rules/report
+import ../rules/accuracy
 import ../rules/tuning
 import ../rules/wording
 import ../workbench
@@ -46,11 +46,11 @@ view Figure(name: Str, value: Int, unit: Str) {
 
 view Accuracy() {
   design = workbench.design
-  peak = report.held_height(design, workbench.physics)
+  peak = accuracy.held_height(design, workbench.physics)
   air_time = wording.frames(workbench.held_arc.air_frames())
   wanted_peak = wording.tiles(design.number(:height))
   wanted_air_time = wording.frames(design.air_frames())
-  is_on_target = report.is_as_asked(design, workbench.physics)
+  is_on_target = accuracy.is_as_asked(design, workbench.physics)
 
   <p class="accuracy" class.on-target={is_on_target}>
     <span>
@@ -70,7 +70,7 @@ view Accuracy() {
 
 view ChangedFall() {
   design = workbench.design
-  fall = report.changed_fall(design, workbench.physics) else return
+  fall = accuracy.changed_fall(design, workbench.physics) else return
 
   <p class="note changed-fall">
     "To land on time, the fall is {wording.setting_value(:fall, fall)}×. You asked for {wording.setting_value(:fall, design.fall)}×."
@@ -78,27 +78,22 @@ view ChangedFall() {
 }
 
 view RaisedTopFallSpeed() {
-  top = workbench.physics.top_fall_speed else return
-  asked = wording.setting_value(:top_fall_speed, workbench.design.top_fall_speed)
+  design = workbench.design
+  top = accuracy.raised_top_fall_speed(design, workbench.physics) else return
+  asked = wording.setting_value(:top_fall_speed, design.top_fall_speed)
 
-  if top != workbench.textbook.top_fall_speed {
-    <p class="note raised-speed">
-      "To land on time with a margin of {wording.thousandths(tuning.margin)} tiles, the top fall speed is {wording.thousandths(top)} tiles/s. You asked for {asked}, which is too slow for that at any falling gravity. To keep it, try "
-      if workbench.does_even_fall_keep_top_speed() { "a smaller Faster fall, or " }
-      "a longer or a lower jump."
-    </p>
-  }
+  <p class="note raised-speed">
+    "To land on time with a margin of {wording.thousandths(tuning.margin)} tiles, the top fall speed is {wording.thousandths(top)} tiles/s. You asked for {asked}, which is too slow for that at any falling gravity. To keep it, try "
+    if accuracy.does_even_fall_keep_top_speed(design) { "a smaller Faster fall, or " }
+    "a longer or a lower jump."
+  </p>
 }
 
-// A tap can be too long, or a frame too slow, for the hero to stop as low as was asked.
 view TapLimit() {
-  (design, physics) = (workbench.design, workbench.corrected)
-  lowest = physics.tiles(physics.arc(design.tap()).peak())
-  wanted = design.number(:height) * design.number(:tap_height) / 100.0
+  design = workbench.design
+  limit = accuracy.tap_limit(design, workbench.corrected) else return
 
-  if lowest > wanted + 0.01 {
-    <p class="note tap-limit">
-      "A tap of {wording.frames(design.tap_frames())} can't stop as low as {wording.tiles(wanted)}. Even corrected, it goes {wording.tiles(lowest)} high. Try a shorter or a higher tap."
-    </p>
-  }
+  <p class="note tap-limit">
+    "A tap of {wording.frames(design.tap_frames())} can't stop as low as {wording.tiles(limit.wanted)}. Even corrected, it goes {wording.tiles(limit.lowest)} high. Try a shorter or a higher tap."
+  </p>
 }

@@ -1,8 +1,8 @@
 // The chosen attempt as numbers, to compare with what a game logs.
 import fields
 import extra/data_table
+import ../rules/commentary
 import ../rules/ideal { Ideal }
-import ../rules/report
 import ../rules/run { Run }
 import ../rules/wording
 import ../workbench { tiles }
@@ -24,7 +24,7 @@ fn line_for(run: Run, takeoff: Run, ideal: Ideal) -> Line {
 }
 
 fn event_on(run: Run) -> Str {
-  if run.outcome is some(outcome) { return report.outcome_label(outcome) }
+  if run.outcome is some(outcome) { return commentary.outcome_label(outcome) }
   since_takeoff = run.frame - workbench.takeoff
   if since_takeoff == 0 { return "Pressed" }
   if workbench.press(workbench.jump) == :tapped(since_takeoff) { "Let go" } else { "" }

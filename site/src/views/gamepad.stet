@@ -1,7 +1,7 @@
 // The controls and the commentary for playing the gap.
 import icons { Icon }
 import ../game
-import ../rules/report
+import ../rules/commentary
 import ../workbench
 
 pub view PlayButton() {
@@ -76,8 +76,8 @@ view Result() {
       "You didn't jump:"
     }
   </b>
-  " the hero {report.ending(workbench.level, run)}"
+  " the hero {commentary.ending(workbench.level, run)}"
   if run.outcome != :cleared {
-    " {report.advice(game.turn.pressed_on, workbench.window(:held))}"
+    " {commentary.advice(game.turn.pressed_on, workbench.window(:held))}"
   }
 }

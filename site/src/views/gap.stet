@@ -1,7 +1,8 @@
 // The card that tries the jump against the gap.
 import ../game
-import ../rules/report
+import ../rules/commentary
 import ../rules/takeoffs
+import ../rules/verdict
 import ../workbench { Jump }
 import ./gamepad
 import ./shortfall { Shortfall }
@@ -37,10 +38,10 @@ view Verdict() {
   <h2 id="verdict" tabindex="-1">
     if kind is some(working) {
       <span class="yes">"Cleared"</span>
-      " by a {working.name} jump on {report.window_frames(workbench.outcomes(working))}"
+      " by a {working.name} jump on {verdict.window_frames(workbench.outcomes(working))}"
     } else {
       <span class="no">"Not cleared"</span>
-      if workbench.does_correction_clear() {
+      if verdict.does_correction_clear(workbench.design, workbench.corrected) {
         " until you "
         <button class="link" on.click={workbench.set_corrected(true)}>
           "correct the constants"
@@ -54,7 +55,7 @@ view Verdict() {
 
 view TooHigh() {
   outcomes = workbench.outcomes(:held) + workbench.outcomes(:tapped)
-  frames = report.too_high(workbench.level, outcomes) else return
+  frames = verdict.too_high(workbench.level, outcomes) else return
 
   <p class="note too-high">
     <b>"The ledge is too high for this jump at any gap width."</b>
@@ -76,7 +77,7 @@ view Caption() {
   last = workbench.attempt.last() else return
 
   <b>"{workbench.jump.label} from frame {workbench.takeoff}:"</b>
-  " the hero {report.ending(workbench.level, last)}"
+  " the hero {commentary.ending(workbench.level, last)}"
 }
 
 view Notes() {

@@ -3,10 +3,10 @@ import ../rules/design { Design }
 import ../rules/link
 import ../rules/motion { Press }
 import ../rules/presets { Preset }
-import ../rules/report
 import ../rules/run { Level }
 import ../rules/takeoffs
 import ../rules/tuning
+import ../rules/verdict
 import ../steps { enter, open_small_design, text_of }
 
 with test_tabs
@@ -66,7 +66,7 @@ test "the page shows what the proved rules give for each preset, with either set
         expect text_of(tab, ".{kind} .size b") == takeoffs.window(outcomes).size.with_noun("frame")
         if press == :held {
           expect text_of(tab, ".gap h2")
-            == "Cleared by a held jump on {report.window_frames(outcomes)}"
+            == "Cleared by a held jump on {verdict.window_frames(outcomes)}"
         }
       }
     }

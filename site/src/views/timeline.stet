@@ -1,7 +1,8 @@
 // A strip for each kind of jump, with a cell for every takeoff frame in the color of its outcome.
 import ../game
+import ../rules/commentary
 import ../rules/course { Outcome }
-import ../rules/report
+import ../rules/verdict
 import ../rules/wording
 import ../workbench { Jump }
 
@@ -34,7 +35,7 @@ pub view Timeline() {
       <span>"Takeoff frames 0 to {workbench.last_takeoff}. Pick one to see it."</span>
       <ul>
         for outcome in @seen {
-          <li class={outcome.name}>{report.outcome_label(outcome)}</li>
+          <li class={outcome.name}>{commentary.outcome_label(outcome)}</li>
         }
       </ul>
     </div>
@@ -54,7 +55,7 @@ view Strip(kind: Jump) {
       {kind.label}
     </button>
     <div class="cells" class.ruled={@outcomes.size <= most_ruled_cells}>
-      for stretch in report.stretches(@outcomes) key stretch.first {
+      for stretch in verdict.stretches(@outcomes) key stretch.first {
         <span class={stretch.outcome.name} style.flex-grow={stretch.size()}></span>
       }
       if @is_shown and @marked_frame <= workbench.last_takeoff {
@@ -63,7 +64,7 @@ view Strip(kind: Jump) {
       <input
         type="range"
         aria-label="{kind.label} takeoff frame"
-        aria-valuetext="Frame {workbench.takeoff}: {report.outcome_label(@outcome)}"
+        aria-valuetext="Frame {workbench.takeoff}: {commentary.outcome_label(@outcome)}"
         min="0"
         max={workbench.last_takeoff}
         value={workbench.takeoff}
@@ -82,7 +83,7 @@ view WindowSize(kind: Jump) {
     <b>{wording.frames(size)}</b>
     if size > 0 {
       <small>
-        "{wording.milliseconds(workbench.physics, size)}, {report.difficulty(size, workbench.design.frame_rate)}"
+        "{wording.milliseconds(workbench.physics, size)}, {verdict.difficulty(size, workbench.design.frame_rate)}"
       </small>
     }
   </p>

@@ -20,7 +20,7 @@ pub fn is_as_asked(design: Design, physics: Physics) -> Bool {
 }
 
 fn reaches_height(design: Design, physics: Physics) -> Bool {
-  physics.arc(:held).peak() >= physics.ticks(design.height * 10)
+  physics.arc(:held).peak() >= physics.ticks(design.thousandths(:height))
 }
 
 // How high the held jump goes. A near miss isn't rounded up to the height that was asked for.
@@ -55,7 +55,7 @@ spec fn rounds_to(dividend: Int, divisor: Int, whole: Int) -> Bool {
 // The top fall speed, if the correction has raised it from the one that was asked for.
 pub fn raised_top_fall_speed(design: Design, physics: Physics) -> Constant? {
   top = try physics.top_fall_speed
-  if top != design.top_fall_speed * 10 { top } else { none }
+  if top != design.thousandths(:top_fall_speed) { top } else { none }
 }
 
 // Whether the correction would leave the top fall speed as it was set, with Faster fall at its

@@ -1,3 +1,4 @@
+import ./design { thousandths_per_hundredth }
 import ./samples { design_with }
 import ./takeoffs { Attempt }
 import ./tuning
@@ -11,7 +12,7 @@ test "advice is measured to the nearest frame that lands" {
 
 // Counts the hundredths of a tile from `from` to `to` whose middles are over the gap.
 fn hundredths_over_gap(level: Level, from: Int, to: Int) -> Int {
-  hundredth = level.physics.ticks(10)
+  hundredth = level.physics.ticks(thousandths_per_hundredth)
   middles =
     List.filled_by(1000, i => level.course.near_edge + (i - 300) * hundredth + hundredth / 2)
   middles.count(x => from < x < to and level.course.near_edge < x < level.course.far_edge)

@@ -20,6 +20,8 @@ pub table Setting | label: Str       | unit: Str | has_decimals: Bool | low: Int
   window          | "Wanted window"  | "ms"      | false              | 10       | 500       | 10
 }
 
+pub const thousandths_per_hundredth = 10
+
 // The value of a setting that's turned off.
 pub const off = 0
 
@@ -183,6 +185,13 @@ pub fn Design.set_full_footing(edit self, is_on: Bool) {
 }
 
 pub fn Design.number(self, setting: Setting) -> F64 { setting.number(@get(setting)) }
+
+// A length or a speed in thousandths of a tile, which is what the constants count.
+pub fn Design.thousandths(self, setting: Setting) -> Int {
+  proved require setting is :height | :top_fall_speed | :run_speed
+
+  @get(setting) * thousandths_per_hundredth
+}
 
 // The time in the air, to the nearest whole frame.
 pub fn Design.air_frames(self) -> Int {

@@ -1,6 +1,6 @@
 // One run at the gap. The takeoff window, the replay and the playable game all step this same code.
 import ./course { Course, Distance, Outcome, Spot }
-import ./design { Design }
+import ./design { Design, thousandths_per_hundredth }
 import ./flight
 import ./motion { Body, Physics }
 
@@ -32,7 +32,7 @@ pub fn Level.new(design: Design, physics: Physics) -> Level {
   claim result.physics == physics and result.coyote_frames == design.coyote
   claim result.course.needs_full_footing == design.needs_full_footing
 
-  hundredth = physics.ticks(10)
+  hundredth = physics.ticks(thousandths_per_hundredth)
   course = Course {
     near_edge: design.run_up * hundredth,
     far_edge: (design.run_up + design.gap) * hundredth,
@@ -42,7 +42,7 @@ pub fn Level.new(design: Design, physics: Physics) -> Level {
     needs_full_footing: design.needs_full_footing,
   }
 
-  stride = physics.ticks_per_frame(design.run_speed * 10)
+  stride = physics.ticks_per_frame(design.thousandths(:run_speed))
   Level { physics, course, stride, coyote_frames: design.coyote }
 }
 

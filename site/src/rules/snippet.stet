@@ -36,7 +36,7 @@ fn heading(design: Design, target: Target) -> List<Text> {
 fn declarations(design: Design, physics: Physics, language: Language) -> List<Text> {
   constants = physics.constants
   var lengths: List<(Str, Int)> = [
-    ("RUN_SPEED", design.run_speed * 10),
+    ("RUN_SPEED", design.thousandths(:run_speed)),
     ("LAUNCH_SPEED", constants.launch_speed),
     ("RISE_GRAVITY", constants.rise_gravity),
     ("FALL_GRAVITY", constants.fall_gravity),

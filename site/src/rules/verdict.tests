@@ -1,4 +1,4 @@
-import ./design { Setting }
+import ./design { Setting, thousandths_per_hundredth }
 import ./samples { Sample }
 import ./tuning
 
@@ -49,7 +49,7 @@ test "a ledge that's called too high is landed on at no gap width, held or tappe
   design.set(:frame_rate, 20 + design.frame_rate % 41)
   physics = tuning.selected(design)
   second_highest = physics.arc(:held).heights.sorted().reversed()[1]
-  ledge = second_highest / physics.ticks(10) + 1
+  ledge = second_highest / physics.ticks(thousandths_per_hundredth) + 1
   if not Setting.ledge.allows(ledge) { return }
 
   design.set(:ledge, ledge - 1)

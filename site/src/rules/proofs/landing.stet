@@ -15,7 +15,10 @@ proof fn lands_on_time(design: Design, start: Constants, tuned: Physics) {
   gravity = tuned.constants.fall_gravity
   rise_is_short_enough(design, start, free)
   rise_is_long_enough(design, start, free)
-  if gravity == 16 * start.fall_gravity { hardest_fall_is_in_time(design, start, free) }
+  if gravity == hardest_fall_factor * start.fall_gravity {
+    hardest_fall_is_in_time(design, start, free)
+  }
+
   prove is_in_time(tuned, frames)
 
   if gravity <= start.rise_gravity {
@@ -35,7 +38,7 @@ spec fn is_launched(design: Design, start: Constants, tuned: Physics) -> Bool {
     and tuned.constants.rise_gravity == start.rise_gravity
     and tuned.top_fall_speed is none
     and tuned.frame_rate == design.frame_rate
-    and passes(tuned, :held, design.height * 10)
+    and passes(tuned, :held, asked_height(design))
     and is_on_height(tuned, design)
 }
 
@@ -148,7 +151,8 @@ proof fn falls_from_rise(physics: Physics, falling: Int) {
 }
 
 proof fn hardest_fall_is_in_time(design: Design, start: Constants, tuned: Physics) {
-  require is_launched(design, start, tuned), tuned.constants.fall_gravity == 16 * start.fall_gravity
+  require is_launched(design, start, tuned),
+    tuned.constants.fall_gravity == hardest_fall_factor * start.fall_gravity
 
   spec (frames, rate) = (design.air_frames(), design.frame_rate)
   claim flight.height(tuned, :held, frames) <= -2 * rate * rate

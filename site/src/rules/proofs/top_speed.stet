@@ -20,7 +20,7 @@ spec fn can_plunge_in_time(physics: Physics, air_frames: Int) -> Bool {
 }
 
 proof fn top_is_slowest(design: Design, start: Constants, found: Physics, tuned: Physics) {
-  spec (asked, frames) = (design.top_fall_speed * 10, design.air_frames())
+  spec (asked, frames) = (asked_top_speed(design), design.air_frames())
 
   require is_launched(design, start, with_top(tuned, none)), flight.rises_alike(found, tuned)
   require if tuned.top_fall_speed is some(it) { is_top_found(found, it, asked, design) }

@@ -3,6 +3,58 @@ part of tuning
 // A binary search only shows that the constant it found is enough, and that its neighbor isn't.
 // These lemmas carry that to every other constant, and past the searches that come after it.
 
+// `launched` is the physics after the first search, `timed` after the third, and `tuned` at the
+// end.
+proof fn meets_every_goal(
+  design: Design,
+  start: Constants,
+  launched: Physics,
+  timed: Physics,
+  tuned: Physics,
+) {
+  spec (height, fastest) = (asked_height(design), 2 * start.launch_speed)
+  spec (frames, hardest) = (design.air_frames(), hardest_fall(tuned, start.fall_gravity))
+  spec (top_speed, tap_height) = (asked_top_speed(design), asked_tap_height(design))
+
+  // What each search found, and what the later ones left alone.
+  require ideal.suits(start, design), tuned.frame_rate == design.frame_rate
+  require tuned.constants.rise_gravity == start.rise_gravity
+  require is_launch_found(launched, height, fastest), launched.top_fall_speed is none
+  require flight.rises_alike(launched, tuned)
+  require if tuned.top_fall_speed is some(top) { is_top_found(launched, top, top_speed, design) }
+  require is_fall_found(timed, frames, hardest)
+  require tuned == with_release(timed, tuned.constants.release_gravity)
+  require if design.tap_height < 100 {
+    is_release_found(tuned, design.tap(), tap_height)
+  } else {
+    has_plain_release(tuned)
+  }
+
+  claim has_gentlest_launch(tuned, height, fastest) and is_on_height(tuned, design)
+  claim has_slowest_top(tuned, top_speed, frames)
+  claim has_gentlest_fall(tuned, frames, hardest) and flight.lands_on(tuned, :held, frames)
+  claim is_tap_high_enough(tuned, design)
+  claim if design.tap_height < 100 {
+    has_hardest_release(tuned, design.tap(), tap_height)
+  } else {
+    flight.has_one_jump(tuned)
+  }
+
+  // The launch is right with no top fall speed, and one that's in time leaves the peak alone.
+  launch_is_gentlest(launched, with_top(tuned, none), height, fastest)
+  meets_its_height(design, start, with_top(tuned, none))
+  top_is_slowest(design, start, launched, tuned)
+  launch_is_gentlest(launched, tuned, height, fastest)
+  meets_its_height(design, start, tuned)
+
+  fall_is_gentlest(timed, tuned, frames, hardest)
+  lands_on_time(design, start, tuned)
+
+  if design.tap_height < 100 { release_is_hardest(tuned, design.tap(), tap_height) }
+  meets_its_tap(design, tuned)
+  flight.plain_release_gives_one_jump(tuned)
+}
+
 spec fn is_launch_found(physics: Physics, height: Int, fastest: Int) -> Bool {
   speed = physics.constants.launch_speed
   speed <= fastest
@@ -76,10 +128,10 @@ proof fn release_is_hardest(tuned: Physics, tap: Press, height: Int) {
 proof fn meets_its_height(design: Design, start: Constants, tuned: Physics) {
   require ideal.suits(start, design), tuned.constants.rise_gravity == start.rise_gravity
   require tuned.frame_rate == design.frame_rate, flight.rises_freely(tuned)
-  require has_gentlest_launch(tuned, design.height * 10, 2 * start.launch_speed)
-  claim passes(tuned, :held, design.height * 10) and is_on_height(tuned, design)
+  require has_gentlest_launch(tuned, asked_height(design), 2 * start.launch_speed)
+  claim passes(tuned, :held, asked_height(design)) and is_on_height(tuned, design)
 
-  (height, rate) = (design.height * 10, design.frame_rate)
+  (height, rate) = (asked_height(design), design.frame_rate)
   (launch, rise) = (tuned.constants.launch_speed, start.rise_gravity)
   prove rise >= height
   if launch == 2 * start.launch_speed { is_fast_enough(tuned, height) }
@@ -108,9 +160,9 @@ proof fn is_fast_enough(physics: Physics, height: Int) {
 }
 
 proof fn meets_its_tap(design: Design, tuned: Physics) {
-  spec goal = design.height * design.tap_height / 10
+  spec goal = asked_tap_height(design)
 
-  require passes(tuned, :held, design.height * 10)
+  require passes(tuned, :held, asked_height(design))
   require has_plain_release(tuned) or has_hardest_release(tuned, design.tap(), goal)
 
   claim is_tap_high_enough(tuned, design)

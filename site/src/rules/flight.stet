@@ -1,8 +1,13 @@
 // A jump on level ground, for proofs alone. It's written apart from the code that steps it, in
 // numbers that can't overflow, so that claims can compare constants that the page never tried.
+//
+// This file has just the definitions that those claims rest on. The lemmas are in its parts.
 import ./motion { Order, Physics, Press }
 
-part proofs/flight
+part proofs/flight/comparing
+part proofs/flight/curve
+part proofs/flight/shape
+part proofs/flight/taps
 
 spec fn gravity(physics: Physics, press: Press, frame: Int, speed: Int) -> Int {
   if speed <= 0 { return physics.constants.fall_gravity }
@@ -88,89 +93,4 @@ pub spec fn peak(physics: Physics, press: Press) -> Int {
 pub spec fn is_down_by(physics: Physics, frame: Int, depth: Int) -> Bool {
   height(physics, :held, frame) <= -depth
     or any earlier in 1..frame { height(physics, :held, earlier) <= 0 }
-}
-
-// Whether any top fall speed is too fast to hold back the step that ends a held jump's rise.
-pub spec fn rises_freely(physics: Physics) -> Bool {
-  not physics.is_too_fast(-2 * physics.constants.rise_gravity)
-}
-
-// A slower launch or more gravity on the way up never gives a higher jump. The falling gravity has
-// no say in that, and in a held jump nor has the gravity for letting go.
-pub proof fn peaks_no_higher(low: Physics, high: Physics, press: Press) {
-  require low.order == high.order, low.frame_rate == high.frame_rate
-  require low.constants.launch_speed <= high.constants.launch_speed
-  require low.constants.rise_gravity >= high.constants.rise_gravity
-  require press == :held or low.constants.release_gravity >= high.constants.release_gravity
-  require low.top_fall_speed == high.top_fall_speed or (press == :held and rises_freely(low))
-  claim peak(low, press) <= peak(high, press)
-
-  rises_no_further(low, high, press, 0, speed(low, press, 0), speed(high, press, 0))
-}
-
-proof fn rises_no_further(
-  low: Physics,
-  high: Physics,
-  press: Press,
-  frame: Int,
-  slower: Int,
-  faster: Int,
-) {
-  require low.order == high.order, low.frame_rate == high.frame_rate, slower <= faster
-  require low.constants.rise_gravity >= high.constants.rise_gravity
-  require press == :held or low.constants.release_gravity >= high.constants.release_gravity
-  require low.top_fall_speed == high.top_fall_speed or (press == :held and rises_freely(low))
-  claim rise_left(low, press, frame, slower) <= rise_left(high, press, frame, faster)
-  decreases max(0, slower)
-
-  if slower > 0 {
-    rises_no_further(
-      low,
-      high,
-      press,
-      frame + 1,
-      slower - 2 * gravity(low, press, frame, slower),
-      faster - 2 * gravity(high, press, frame, faster),
-    )
-  }
-}
-
-// Whether one hero may fall as fast as another, and has as much gravity, or all that it can use.
-spec fn is_heavier(heavy: Physics, light: Physics) -> Bool {
-  pull = heavy.constants.fall_gravity
-  top = heavy.top_fall_speed else return pull >= light.constants.fall_gravity
-  light.top_fall_speed is some(slower)
-    and slower <= top
-    and pull >= min(light.constants.fall_gravity, top * heavy.frame_rate)
-}
-
-// A heavier fall never keeps a held jump up for longer.
-pub proof fn falls_no_slower(heavy: Physics, light: Physics, frame: Int, depth: Int) {
-  require rises_alike(heavy, light), is_heavier(heavy, light)
-  claim if is_down_by(light, frame, depth) { is_down_by(heavy, frame, depth) }
-
-  is_no_higher_on(heavy, light, frame)
-  prove every earlier in 1..frame {
-    height(heavy, :held, earlier) <= height(light, :held, earlier)
-  } by {
-    is_no_higher_on(heavy, light, earlier)
-  }
-}
-
-pub spec fn rises_alike(one: Physics, other: Physics) -> Bool {
-  one.order == other.order
-    and one.frame_rate == other.frame_rate
-    and one.constants.launch_speed == other.constants.launch_speed
-    and one.constants.rise_gravity == other.constants.rise_gravity
-}
-
-pub proof fn is_no_higher_on(heavy: Physics, light: Physics, frame: Int) {
-  require rises_alike(heavy, light), is_heavier(heavy, light)
-  claim height(heavy, :held, frame) <= height(light, :held, frame)
-  claim speed(heavy, :held, frame) <= speed(light, :held, frame)
-  claim if speed(light, :held, frame) > 0 {
-    speed(heavy, :held, frame) == speed(light, :held, frame)
-  }
-
-  if frame > 0 { is_no_higher_on(heavy, light, frame - 1) }
 }

@@ -28,7 +28,7 @@ proof fn stays_kept_off(level: Level, attempt: Attempt, run: Run, next: Run) {
   }
 
   if not is_out_of_reach(level, attempt.press) or not is_kept_off(level, attempt, run) { return }
-  if next.takeoff is some(takeoff) { flight.takes_a_step(level.physics, run.frame - takeoff) }
+  if next.takeoff is some(takeoff) { flight.steps_on(level.physics, :held, run.frame - takeoff) }
   prove is_under_held_jump(level.physics, attempt, next)
 
   // So one end of the step is below the top, and passing the edge in it would end the run.

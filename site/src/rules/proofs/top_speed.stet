@@ -63,7 +63,7 @@ proof fn fastest_top_is_in_time(design: Design, start: Constants, free: Physics,
   flight.peaks_no_higher(capped, free, :held)
   flight.stays_under_peak(capped, rising)
   flight.rises_until(capped, rising)
-  flight.takes_a_step(capped, rising)
+  flight.steps_on(capped, :held, rising)
   down = rising + if free.order == :position_first { 2 } else { 1 }
   prove down <= design.air_frames() and flight.height(capped, :held, down) <= -2 * rate * rate
 }

@@ -4,15 +4,17 @@ import ./flight
 import ./motion { Physics, Press }
 import ./run { Level }
 
+part proofs/falling
+
 // The first frame on which the hero's back is off the near ledge.
-pub spec fn off(level: Level) -> Int {
+pub spec fn off_frame(level: Level) -> Int {
   claim result >= 1 and every frame: Int { level.is_on_run_up(frame) == (frame < result) }
 
   (level.course.near_edge + level.course.hero_width).ceil_div(level.stride)
 }
 
 // The first frame on which its front is past the far edge.
-pub spec fn past(level: Level) -> Int {
+pub spec fn past_frame(level: Level) -> Int {
   claim result >= 1 and every frame: Int {
     (frame * level.stride > level.course.far_edge) == (frame >= result)
   }
@@ -21,7 +23,7 @@ pub spec fn past(level: Level) -> Int {
 }
 
 // The first frame on which all of it is over the far ledge.
-pub spec fn over(level: Level) -> Int {
+pub spec fn over_frame(level: Level) -> Int {
   claim every frame: Int {
     (frame * level.stride - level.course.hero_width >= level.course.far_edge) == (frame >= result)
   }
@@ -43,66 +45,49 @@ pub spec fn fall_height(physics: Physics, steps: Int) -> Int {
 }
 
 // The height on this frame of a hero that hasn't jumped.
-pub spec fn drop(level: Level, frame: Int) -> Int {
-  claim result <= 0 and (frame > off(level) or result == 0)
+pub spec fn no_jump_height(level: Level, frame: Int) -> Int {
+  claim result <= 0 and (frame > off_frame(level) or result == 0)
 
-  fall_height(level.physics, frame - off(level))
-}
-
-pub proof fn drops_further(level: Level, frame: Int, later: Int) {
-  claim if frame <= later { drop(level, later) <= drop(level, frame) }
-  decreases max(0, later - frame)
-
-  if frame < later { drops_further(level, frame, later - 1) }
-}
-
-// A fall adds up the speeds of its `free` steps, and the last speed for each of the others.
-pub proof fn sums_the_fall(physics: Physics, steps: Int, free: Int) {
-  spec (gravity, last_speed) = (physics.constants.fall_gravity, -fall_speed(physics, steps))
-
-  require 0 <= free <= steps, 2 * gravity * free <= last_speed < 2 * gravity * (free + 1)
-
-  claim 2 * fall_height(physics, steps)
-    == (1 - flight.lag(physics.order)) * last_speed
-      - 2 * (gravity * free * (free + 1) + (steps - free) * last_speed)
-
-  if steps > 0 { sums_the_fall(physics, steps - 1, min(free, steps - 1)) }
+  fall_height(level.physics, frame - off_frame(level))
 }
 
 // Whether a hero that hasn't jumped is still going on this frame.
 pub spec fn is_going(level: Level, frame: Int) -> Bool {
-  drop(level, frame) > level.course.pit_floor
-    and (frame < past(level) or drop(level, frame) > level.course.ledge_top)
+  no_jump_height(level, frame) > level.course.pit_floor
+    and (frame < past_frame(level) or no_jump_height(level, frame) > level.course.ledge_top)
 }
 
 pub spec fn runs_across(level: Level) -> Bool {
   top = level.course.ledge_top
-  drop(level, past(level)) >= top
+  no_jump_height(level, past_frame(level)) >= top
     and (not level.course.needs_full_footing
-      or (top == 0 and past(level) <= off(level))
-      or over(level) <= past(level)
-      or drop(level, over(level) - 1) > top)
+      or (top == 0 and past_frame(level) <= off_frame(level))
+      or over_frame(level) <= past_frame(level)
+      or no_jump_height(level, over_frame(level) - 1) > top)
 }
 
 // The height on a later frame of a hero that jumped on frame `takeoff`.
 pub spec fn height(level: Level, press: Press, takeoff: Int, frame: Int) -> Int {
-  drop(level, takeoff) + flight.height(level.physics, press, frame - takeoff)
+  no_jump_height(level, takeoff) + flight.height(level.physics, press, frame - takeoff)
 }
 
 pub spec fn clears(level: Level, press: Press, takeoff: Int) -> Bool {
-  (top, passing) = (level.course.ledge_top, max(takeoff + 1, past(level)))
+  (top, passing) = (level.course.ledge_top, max(takeoff + 1, past_frame(level)))
   is_going(level, takeoff)
     and height(level, press, takeoff, passing - 1) >= top
     and height(level, press, takeoff, passing) >= top
-    and (top >= 0 or takeoff >= off(level) or height(level, press, takeoff, off(level)) > 0)
+    and (top >= 0
+      or takeoff >= off_frame(level)
+      or height(level, press, takeoff, off_frame(level)) > 0)
     and (not level.course.needs_full_footing
-      or over(level) <= passing
+      or over_frame(level) <= passing
       or (height(level, press, takeoff, passing) > top
-        and height(level, press, takeoff, over(level) - 1) > top))
+        and height(level, press, takeoff, over_frame(level) - 1) > top))
 }
 
 pub spec fn window_size(level: Level, press: Press) -> Int {
-  range_list(0, off(level) + level.coyote_frames).count(takeoff => clears(level, press, takeoff))
+  range_list(0, off_frame(level) + level.coyote_frames)
+    .count(takeoff => clears(level, press, takeoff))
 }
 
 // The formula is for a press that lifts the hero, as all of the page's do.

@@ -54,10 +54,12 @@ fn Path.height(self, frame: Int) -> Int { @heights.get(frame) else @floor }
 
 // The first frames on which the hero's back is off the near ledge, its front is past the far edge,
 // and all of it is over the far ledge.
-data Milestones { off: Int, past: Int, over: Int }
+data Milestones { off_frame: Int, past_frame: Int, over_frame: Int }
 
 spec fn Milestones.are_of(self, level: Level) -> Bool {
-  @off == crossing.off(level) and @past == crossing.past(level) and @over == crossing.over(level)
+  @off_frame == crossing.off_frame(level)
+    and @past_frame == crossing.past_frame(level)
+    and @over_frame == crossing.over_frame(level)
 }
 
 fn milestones(level: Level) -> Milestones {
@@ -65,18 +67,18 @@ fn milestones(level: Level) -> Milestones {
 
   course = level.course
   Milestones {
-    off: (course.near_edge + course.hero_width).ceil_div(level.stride),
-    past: course.far_edge / level.stride + 1,
-    over: (course.far_edge + course.hero_width).ceil_div(level.stride),
+    off_frame: (course.near_edge + course.hero_width).ceil_div(level.stride),
+    past_frame: course.far_edge / level.stride + 1,
+    over_frame: (course.far_edge + course.hero_width).ceil_div(level.stride),
   }
 }
 
 // The height on this frame of a hero that hasn't jumped.
-fn drop(level: Level, at: Milestones, frame: Int) -> Int {
+fn no_jump_height(level: Level, at: Milestones, frame: Int) -> Int {
   proved require at.are_of(level)
-  claim result == crossing.drop(level, frame)
+  claim result == crossing.no_jump_height(level, frame)
 
-  (physics, frames) = (level.physics, frame - at.off)
+  (physics, frames) = (level.physics, frame - at.off_frame)
   if frames <= 0 { return 0 }
 
   // The hero gains speed freely for some steps, and has its last speed for any others.
@@ -101,9 +103,10 @@ pub fn runs_across(level: Level) -> Bool {
   claim result == crossing.runs_across(level)
 
   (course, at) = (level.course, milestones(level))
-  if course.ledge_top > drop(level, at, at.past) { return false }
-  stays_on_ground = course.ledge_top == 0 and at.past <= at.off
-  has_footing = at.over <= at.past or drop(level, at, at.over - 1) > course.ledge_top
+  if course.ledge_top > no_jump_height(level, at, at.past_frame) { return false }
+  stays_on_ground = course.ledge_top == 0 and at.past_frame <= at.off_frame
+  has_footing = at.over_frame <= at.past_frame
+    or no_jump_height(level, at, at.over_frame - 1) > course.ledge_top
   not course.needs_full_footing or stays_on_ground or has_footing
 }
 
@@ -115,9 +118,9 @@ pub fn window_size(level: Level, path: Path) -> Int {
   at = milestones(level)
 
   // Any earlier jump is below the floor before it gets to the far edge.
-  earliest = max(0, at.past - path.heights.size)
+  earliest = max(0, at.past_frame - path.heights.size)
   var size = 0
-  for takeoff in earliest..at.off + level.coyote_frames {
+  for takeoff in earliest..at.off_frame + level.coyote_frames {
     if clears(level, at, path, takeoff) { size += 1 }
   }
 
@@ -130,23 +133,23 @@ fn clears(level: Level, at: Milestones, path: Path, takeoff: Int) -> Bool {
   claim result == crossing.clears(level, path.press, takeoff)
 
   course = level.course
-  start = drop(level, at, takeoff)
+  start = no_jump_height(level, at, takeoff)
 
   // The run mustn't have ended before the press.
   if start <= course.pit_floor { return false }
-  if takeoff >= at.past and start <= course.ledge_top { return false }
+  if takeoff >= at.past_frame and start <= course.ledge_top { return false }
 
   // From here on, frames and heights count from the takeoff.
-  (passing, top) = (max(1, at.past - takeoff), course.ledge_top - start)
+  (passing, top) = (max(1, at.past_frame - takeoff), course.ledge_top - start)
   if min(path.height(passing - 1), path.height(passing)) < top { return false }
 
   // On the way down to a lower ledge, the near one mustn't catch the hero first.
-  if course.ledge_top < 0 and takeoff < at.off and path.height(at.off - takeoff) <= 0 {
+  if course.ledge_top < 0 and takeoff < at.off_frame and path.height(at.off_frame - takeoff) <= 0 {
     return false
   }
 
   // For full footing, the hero has to stay in the air until all of it is over the ledge.
-  over = at.over - takeoff
+  over = at.over_frame - takeoff
   not course.needs_full_footing
     or over <= passing
     or min(path.height(passing), path.height(over - 1)) > top

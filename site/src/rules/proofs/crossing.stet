@@ -30,12 +30,12 @@ proof fn stays_as_forecast(level: Level, attempt: Attempt, run: Run, next: Run) 
 
 // A run with no jump so far.
 spec fn is_approaching(level: Level, run: Run) -> Bool {
-  falling = max(0, run.frame - crossing.off(level))
+  falling = max(0, run.frame - crossing.off_frame(level))
   run.takeoff is none
     and run.frame >= 0
     and run.front == run.frame * level.stride
-    and run.frames_off_ledge == max(0, run.frame - crossing.off(level) + 1)
-    and run.body.height == crossing.drop(level, run.frame)
+    and run.frames_off_ledge == max(0, run.frame - crossing.off_frame(level) + 1)
+    and run.body.height == crossing.no_jump_height(level, run.frame)
     and run.body.speed == crossing.fall_speed(level.physics, falling)
     and (run.outcome is none) == crossing.is_going(level, run.frame)
     and (run.outcome is none or (run.outcome == :cleared) == crossing.runs_across(level))
@@ -48,23 +48,23 @@ proof fn keeps_approaching(level: Level, run: Run, next: Run) {
   claim is_approaching(level, next)
 
   prove next.front == next.frame * level.stride
-  prove (run.front > level.course.far_edge) == (run.frame >= crossing.past(level))
-  prove (next.front > level.course.far_edge) == (next.frame >= crossing.past(level))
+  prove (run.front > level.course.far_edge) == (run.frame >= crossing.past_frame(level))
+  prove (next.front > level.course.far_edge) == (next.frame >= crossing.past_frame(level))
   prove (next.front - level.course.hero_width >= level.course.far_edge)
-    == (next.frame >= crossing.over(level))
-  prove next.body.height == crossing.drop(level, next.frame)
+    == (next.frame >= crossing.over_frame(level))
+  prove next.body.height == crossing.no_jump_height(level, next.frame)
 
   // The hero only ever drops, so these two frames bound its height on those that the formula names.
-  crossing.drops_further(level, next.frame, crossing.past(level))
-  crossing.drops_further(level, crossing.past(level), run.frame)
-  crossing.drops_further(level, next.frame, crossing.over(level) - 1)
-  crossing.drops_further(level, crossing.over(level) - 1, run.frame)
+  crossing.drops_further(level, next.frame, crossing.past_frame(level))
+  crossing.drops_further(level, crossing.past_frame(level), run.frame)
+  crossing.drops_further(level, next.frame, crossing.over_frame(level) - 1)
+  crossing.drops_further(level, crossing.over_frame(level) - 1, run.frame)
 }
 
 // A run that's in the air after its takeoff, and has got by all that it has come to.
 spec fn is_flying(level: Level, attempt: Attempt, run: Run) -> Bool {
   (takeoff, press, top) = (attempt.takeoff, attempt.press, level.course.ledge_top)
-  (off, passing) = (crossing.off(level), max(takeoff + 1, crossing.past(level)))
+  (off_frame, passing) = (crossing.off_frame(level), max(takeoff + 1, crossing.past_frame(level)))
   run.takeoff == takeoff
     and 0 <= takeoff < run.frame
     and crossing.is_going(level, takeoff)
@@ -72,7 +72,8 @@ spec fn is_flying(level: Level, attempt: Attempt, run: Run) -> Bool {
     and run.body.height == crossing.height(level, press, takeoff, run.frame)
     and run.body.speed == flight.speed(level.physics, press, run.frame - takeoff)
     and run.body.height > level.course.pit_floor
-    and (takeoff >= off or crossing.height(level, press, takeoff, min(run.frame, off)) > 0)
+    and (takeoff >= off_frame
+      or crossing.height(level, press, takeoff, min(run.frame, off_frame)) > 0)
     and (run.frame < passing
       or (crossing.height(level, press, takeoff, passing - 1) >= top
         and every frame in passing..=run.frame {
@@ -100,19 +101,19 @@ proof fn keeps_course(level: Level, attempt: Attempt, run: Run, next: Run) {
   flight.steps_on(physics, press, run.frame - takeoff)
   prove flight.height(physics, press, 1) > 0
   prove next.front == next.frame * level.stride
-  prove level.is_on_run_up(run.frame) == (run.frame < crossing.off(level))
-  prove (run.front > level.course.far_edge) == (run.frame >= crossing.past(level))
-  prove (next.front > level.course.far_edge) == (next.frame >= crossing.past(level))
+  prove level.is_on_run_up(run.frame) == (run.frame < crossing.off_frame(level))
+  prove (run.front > level.course.far_edge) == (run.frame >= crossing.past_frame(level))
+  prove (next.front > level.course.far_edge) == (next.frame >= crossing.past_frame(level))
   prove (next.front - level.course.hero_width >= level.course.far_edge)
-    == (next.frame >= crossing.over(level))
+    == (next.frame >= crossing.over_frame(level))
   prove run.body.height == crossing.height(level, press, takeoff, run.frame)
   prove next.body.height == crossing.height(level, press, takeoff, next.frame)
   prove next.body.speed == flight.speed(physics, press, next.frame - takeoff)
 
   // A run that ends on its way down would have been lower still on the frames that it never got to.
-  flight.falls_on(physics, press, next.frame - takeoff, crossing.off(level) - takeoff)
-  flight.falls_on(physics, press, next.frame - takeoff, crossing.past(level) - takeoff)
-  flight.falls_on(physics, press, next.frame - takeoff, crossing.over(level) - 1 - takeoff)
+  flight.falls_on(physics, press, next.frame - takeoff, crossing.off_frame(level) - takeoff)
+  flight.falls_on(physics, press, next.frame - takeoff, crossing.past_frame(level) - takeoff)
+  flight.falls_on(physics, press, next.frame - takeoff, crossing.over_frame(level) - 1 - takeoff)
 }
 
 // The takeoffs stop when coyote time runs out, or else when the run has ended, and then no later
@@ -127,7 +128,7 @@ proof fn counts_as_forecast(level: Level, press: Press, found: [Outcome], last: 
 
   claim if is_each_right { window_size(found) == crossing.window_size(level, press) }
 
-  end = crossing.off(level) + level.coyote_frames
+  end = crossing.off_frame(level) + level.coyote_frames
   prove every takeoff in found.size..end { not crossing.clears(level, press, takeoff) } by {
     crossing.drops_further(level, found.size, takeoff)
   }

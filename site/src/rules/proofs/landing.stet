@@ -43,7 +43,7 @@ spec fn is_launched(design: Design, start: Constants, tuned: Physics) -> Bool {
 }
 
 // How many times its gravity a fall of so many frames takes off the hero's height.
-spec fn drop(physics: Physics, falling: Int) -> Int {
+spec fn gravity_multiplier(physics: Physics, falling: Int) -> Int {
   falling * (falling + flight.lag(physics.order))
 }
 
@@ -53,7 +53,8 @@ proof fn rise_is_short_enough(design: Design, start: Constants, tuned: Physics) 
 
   spec frames = design.air_frames()
   spec falling = frames - flight.rise_frames(tuned)
-  claim falling >= 1 and (2 * frames + 1) * (2 * frames + 1) <= 252 * drop(tuned, falling)
+  claim falling >= 1
+    and (2 * frames + 1) * (2 * frames + 1) <= 252 * gravity_multiplier(tuned, falling)
 
   (rise, launch, peak) = (start.rise_gravity, flight.curve_speed(tuned), flight.peak(tuned, :held))
   (span, area) = (2 * frames + 1, design.height * design.frame_rate * design.frame_rate)
@@ -144,7 +145,7 @@ proof fn falls_from_rise(physics: Physics, falling: Int) {
   claim flight.height(physics, :held, rising + falling)
     == flight.height(physics, :held, rising)
       + falling * flight.speed(physics, :held, rising)
-      - physics.constants.fall_gravity * drop(physics, falling)
+      - physics.constants.fall_gravity * gravity_multiplier(physics, falling)
 
   flight.follows_curve(physics, rising)
   flight.follows_curve(physics, rising + falling)
@@ -192,6 +193,6 @@ proof fn gentlest_fall_is_not_early(physics: Physics, frames: Int) {
   // together.
   flight.latest_step_is_longest(physics, rising, frames)
   if flight.height(physics, :held, frames - 1) <= 0 {
-    prove drop(physics, falling) <= rate * (rate + 1)
+    prove gravity_multiplier(physics, falling) <= rate * (rate + 1)
   }
 }

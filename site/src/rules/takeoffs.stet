@@ -136,35 +136,18 @@ pub fn outcomes(level: Level, press: Press) -> List<Outcome> {
   var found = List<Outcome>()
   var approach = Run {}
   while level.can_jump(approach) {
+    // The hero has run this far without jumping, and is where crossing.stet's formula has it.
     invariant approach.frame == found.size and approach == played(level, no_jump, found.size)
-    decreases level.chance_left(approach)
-    invariant level.is_in_step(approach) and approach.takeoff is none
-    invariant if approach.frames_off_ledge == 0 {
-      approach.body.height == 0
-        and (approach.outcome is none or approach.front > level.course.far_edge)
-    }
-
-    invariant if approach.frames_off_ledge == 0 and approach.outcome is some(outcome) {
-      outcome == if level.course.ledge_top > 0 { Outcome.hit_side } else { Outcome.cleared }
-    }
-
-    invariant every takeoff in 0..found.size { level.can_jump(played(level, no_jump, takeoff)) }
-    invariant every takeoff in 0..found.size { level.is_on_run_up(takeoff - level.coyote_frames) }
-    invariant every takeoff, outcome in found {
-      ends_in(level, Attempt { takeoff, press }, outcome)
-    }
-
-    invariant if is_out_of_reach(level, press) {
-      is_kept_off(level, no_jump, approach)
-        and every outcome in found { outcome is not :cleared | :toehold }
-    }
-
     invariant is_approaching(level, approach)
+
+    // The outcomes so far are the formula's too.
     invariant if crossing.lifts(level.physics, press) {
       every takeoff, outcome in found {
         (outcome == :cleared) == crossing.clears(level, press, takeoff)
       }
     }
+
+    decreases level.chance_left(approach)
 
     attempt = Attempt { takeoff: approach.frame, press }
     proof shares_run_up(level, attempt, approach.frame)

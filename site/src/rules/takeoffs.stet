@@ -88,8 +88,6 @@ pub fn trace_attempt(level: Level, attempt: Attempt) -> List<Run> {
       if run.takeoff is none { run.body.height == 0 } else { run.body.height > 0 }
     }
 
-    invariant every frame, earlier in runs { earlier == played(level, attempt, frame) }
-
     run = level.advance(run, attempt.is_down(run.frame))
     runs.push(run)
   }
@@ -136,8 +134,9 @@ pub fn outcomes(level: Level, press: Press) -> List<Outcome> {
   var found = List<Outcome>()
   var approach = Run {}
   while level.can_jump(approach) {
-    // The hero has run this far without jumping, and is where crossing.stet's formula has it.
     invariant approach.frame == found.size and approach == played(level, no_jump, found.size)
+
+    // The hero hasn't jumped, and is where crossing.stet's formula has it.
     invariant is_approaching(level, approach)
 
     // The outcomes so far are the formula's too.

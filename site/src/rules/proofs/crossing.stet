@@ -47,7 +47,6 @@ proof fn keeps_approaching(level: Level, run: Run, next: Run) {
   require next == level.advance(run, false)
   claim is_approaching(level, next)
 
-  prove next.front == next.frame * level.stride
   prove (run.front > level.course.far_edge) == (run.frame >= crossing.past_frame(level))
   prove (next.front > level.course.far_edge) == (next.frame >= crossing.past_frame(level))
   prove (next.front - level.course.hero_width >= level.course.far_edge)

@@ -45,7 +45,6 @@ proof fn meets_every_goal(
   meets_its_height(design, start, with_top(tuned, none))
   top_is_slowest(design, start, launched, tuned)
   launch_is_gentlest(launched, tuned, height, fastest)
-  meets_its_height(design, start, tuned)
 
   fall_is_gentlest(timed, tuned, frames, hardest)
   lands_on_time(design, start, tuned)
@@ -133,7 +132,6 @@ proof fn meets_its_height(design: Design, start: Constants, tuned: Physics) {
 
   (height, rate) = (asked_height(design), design.frame_rate)
   (launch, rise) = (tuned.constants.launch_speed, start.rise_gravity)
-  prove rise >= height
   if launch == 2 * start.launch_speed { is_fast_enough(tuned, height) }
 
   if launch > 2 * rise { is_fast_enough(with_launch(tuned, 2 * rise), height) }

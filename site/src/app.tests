@@ -2,9 +2,21 @@
 import test_tabs { css, open_tab, wait }
 import ./rules/design { Design, Setting, off }
 import ./rules/link
-import ./steps { accuracy_shown, open_small_design }
+import ./steps { accuracy_shown, constants_shown, open_small_design, text_of }
 
 with test_tabs
+
+test "the README's example gives the constants, the verdict and the code that it shows" {
+  tab = open_tab("/?jump=height~3~duration~0.8~gap~4~ledge~1")
+  expect constants_shown(tab) == ["13.090", "28.559", "51.406", "112.834"]
+  expect accuracy_shown(tab).contains("really goes 2.89 tiles high and lasts 48 frames.")
+  tab.click("Corrected")
+  expect constants_shown(tab) == ["13.333", "28.559", "53.913", "100.525"]
+  expect accuracy_shown(tab).contains("really goes 3 tiles high and lasts 48 frames,")
+  expect text_of(tab, ".gap h2") == "Cleared by a held jump on frames 34 to 49"
+  tab.click("Copy code")
+  expect (tab.copied() else "").contains("LAUNCH_SPEED = 213.328;")
+}
 
 test "on a phone nothing sticks out, and the picture stays in view while the fields are used" {
   tab = open_tab("/")
